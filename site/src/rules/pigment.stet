@@ -1,0 +1,72 @@
+// The three pigments that stain a wing, and the meals that deepen them.
+import json { Json }
+import ./light { Light, clear_glass }
+
+pub table Pigment | label: Str | food: Str {
+  azure           | "Azure"    | "Blue algae"
+  rose            | "Rose"     | "Bloodworm"
+  gold            | "Gold"     | "Pollen"
+}
+
+pub Pigment is Json
+
+// Glass that holds a single dose of the pigment.
+fn Pigment.one_dose(self) -> Light {
+  match self {
+    :azure => Light { red: 200, green: 243, blue: 254 }
+    :rose => Light { red: 253, green: 202, blue: 230 }
+    :gold => Light { red: 255, green: 247, blue: 190 }
+  }
+}
+
+pub fn Pigment.glass(self, doses: Size) -> Light {
+  if doses == 0 { clear_glass } else { @glass(doses - 1).through(@one_dose()) }
+}
+
+// A nymph is full after this many meals.
+pub const appetite = 5
+
+// What one copy of a tint gene puts in the wing of a nymph that was never fed.
+const unfed_doses = 2
+
+pub type Meals = Int where 0 <= it <= appetite
+
+// How many meals of each pigment a nymph has eaten.
+pub data Diet is Json { azure: Meals = 0, rose: Meals = 0, gold: Meals = 0 }
+  where azure + rose + gold <= appetite
+
+pub fn Diet.meals(self, pigment: Pigment) -> Meals {
+  match pigment {
+    :azure => @azure
+    :rose => @rose
+    :gold => @gold
+  }
+}
+
+pub fn Diet.is_full(self) -> Bool { @azure + @rose + @gold == appetite }
+
+// The diet after one more meal, or none if the nymph is full.
+pub fn Diet.plus(self, meal: Pigment) -> Diet? {
+  claim (result is none) == @is_full()
+  claim if result is some(fed) {
+    every pigment: Pigment {
+      fed.meals(pigment) == @meals(pigment) + (if pigment == meal { 1 } else { 0 })
+    }
+  }
+
+  if @is_full() { return none }
+  match meal {
+    :azure => Diet { ..self, azure: @azure + 1 }
+    :rose => Diet { ..self, rose: @rose + 1 }
+    :gold => Diet { ..self, gold: @gold + 1 }
+  }
+}
+
+// The glass that one copy of a tint gene makes on this diet.
+pub fn Diet.stain(self, pigment: Pigment) -> Light { pigment.glass(unfed_doses + @meals(pigment)) }
+
+pub proof fn a_meal_never_lightens_a_stain(diet: Diet, meal: Pigment, pigment: Pigment) {
+  claim if diet.plus(meal) is some(fed) {
+    fed.stain(pigment).is_no_brighter_than(diet.stain(pigment))
+  }
+}

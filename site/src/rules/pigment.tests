@@ -1,0 +1,11 @@
+test "a meal visibly deepens its own pigment, and leaves the others" (diet: Diet, meal: Pigment) {
+  fed = diet.plus(meal) else return
+  for pigment in Pigment.all {
+    change = fed.stain(pigment).distance(diet.stain(pigment))
+    expect if pigment == meal { change >= 10 } else { change == 0 }
+  }
+}
+
+expect Diet {}.stain(:gold) == Light { red: 255, green: 239, blue: 142 }
+expect Diet { azure: 2, gold: 2 }.plus(:rose) == Diet { azure: 2, rose: 1, gold: 2 }
+expect Diet { azure: 3, gold: 2 }.plus(:rose) is none
