@@ -1,0 +1,41 @@
+// What a damselfly inherits. It has six genes, and two copies of each.
+import json { Json }
+import ./pattern { Pattern }
+import ./pigment { Pigment }
+
+// Each copy of a lean gene tips the resting wings a step to one side, or leaves them upright.
+pub table Lean | steps: Int | arrow: Str {
+  left         | -1         | "↖"
+  upright      | 0          | "↑"
+  right        | 1          | "↗"
+}
+
+pub Lean is Json
+
+pub data Gene<T> { from_mother: T, from_father: T }
+
+pub Gene<T: Json> is Json
+
+// The genes for one pair of wings.
+pub data WingGenes is Json { pattern: Gene<Pattern>, tint: Gene<Pigment>, lean: Gene<Lean> }
+
+pub data Genome is Json { front: WingGenes, back: WingGenes }
+
+pub fn gene<T>(take from_mother: T, take from_father: T) -> Gene<T> {
+  Gene { from_mother, from_father }
+}
+
+pub fn both<T: Copy>(allele: T) -> Gene<T> { gene(allele, allele) }
+
+pub fn Gene.has<T: Equal>(self, allele: T) -> Bool {
+  @from_mother == allele or @from_father == allele
+}
+
+// Of the two patterns, only the more dominant shows.
+pub fn WingGenes.shown_pattern(self) -> Pattern {
+  (first, second) = (@pattern.from_mother, @pattern.from_father)
+  if Int(first) <= Int(second) { first } else { second }
+}
+
+// The two copies of the lean gene add up. A positive number is to the right.
+pub fn WingGenes.lean_steps(self) -> Int { @lean.from_mother.steps + @lean.from_father.steps }
