@@ -13,6 +13,8 @@ pub fn Point.turned(self, degrees: F64) -> Point {
   point(@x * cosine - @y * sine, @x * sine + @y * cosine)
 }
 
+pub fn Point.scaled(self, factor: F64) -> Point { point(@x * factor, @y * factor) }
+
 pub fn Point.toward(self, other: Point, share: F64) -> Point {
   point(@x + (other.x - @x) * share, @y + (other.y - @y) * share)
 }
@@ -109,4 +111,8 @@ pub data Shape { outlines: List<Outline> }
 
 pub fn Shape.contains(self, spot: Point) -> Bool {
   @outlines.count(outline => outline.contains(spot)) % 2 == 1
+}
+
+pub fn Shape.moved(self, x: F64, y: F64) -> Shape {
+  Shape { outlines: @outlines.map(outline => outline.moved(x, y)) }
 }

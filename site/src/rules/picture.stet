@@ -1,0 +1,53 @@
+// The picture that appears when a lamp shines through four folded wings.
+import ./cut
+import ./light { Light, lamp }
+import ./shape { Point, point }
+import ./wings { Wings, degrees_in_lean_step }
+
+pub const spot_spacing = 2.4
+
+// A picture is looked at in these spots, which are all over the area that folded wings can reach.
+pub const spots: List<Point> = lay_out_spots()
+
+fn lay_out_spots() -> List<Point> {
+  var found = List<Point>()
+  for row in 8..52 {
+    for column in -22..22 {
+      stagger = if row % 2 == 0 { 0.25 } else { 0.75 }
+      spot = point(F64(column) + stagger, F64(row) * -0.866).scaled(spot_spacing)
+      if is_in_reach(spot) { found.push(spot) }
+    }
+  }
+
+  found
+}
+
+fn is_in_reach(spot: Point) -> Bool {
+  [-2.0, 0.0, 2.0].any(steps => cut.outline.contains(spot.turned(steps * degrees_in_lean_step)))
+}
+
+// The light at each of the spots. Only `fold` can make one, so every picture comes from wings.
+pub type Picture { pub readonly lights: List<Light> }
+  claim @lights.size == spots.size
+
+pub fn fold(wings: Wings) -> Picture {
+  claim every i, spot in spots { result.lights[i] == light_at(wings, spot) }
+
+  Picture { lights: spots.map(spot => light_at(wings, spot)) }
+}
+
+pub fn light_at(wings: Wings, spot: Point) -> Light {
+  spec panes = [wings.back.left, wings.back.right, wings.front.left, wings.front.right]
+
+  // Overlapping never adds light, so the picture is no brighter than any one of its panes.
+  claim every pane in panes { result.is_no_brighter_than(pane.glass_at(spot)) }
+
+  // And it's only the panes that take light away.
+  claim if panes.all(pane => pane.glass_at(spot) == lamp) { result == lamp }
+
+  lamp
+    .through(wings.back.left.glass_at(spot))
+    .through(wings.back.right.glass_at(spot))
+    .through(wings.front.left.glass_at(spot))
+    .through(wings.front.right.glass_at(spot))
+}
