@@ -20,7 +20,7 @@ pub table Pattern | label: Str | is_figure: Bool {
 
 pub Pattern is Json
 
-// The shape is centered on the origin, and a wing's edge is about 35 from there.
+// The shape is centered on the origin, and a wing's edge is about 32 from there.
 pub fn Pattern.shape(self) -> Shape {
   outlines: List<Outline> = match self {
     :orb => [circle(18.0)]
@@ -32,7 +32,7 @@ pub fn Pattern.shape(self) -> Shape {
     :swift => [swift()]
     :rays => List.filled_by(
       9,
-      ray => arc(70.0, -11.0, 11.0, steps: 1).line_to(0.0, 0.0).turned(40.0 * F64(ray)),
+      ray => arc(90.0, -11.0, 11.0, steps: 1).line_to(0.0, 0.0).turned(40.0 * F64(ray)),
     )
     :wash => [everywhere()]
     :tide => [waves()]
@@ -43,7 +43,7 @@ pub fn Pattern.shape(self) -> Shape {
   Shape { outlines }
 }
 
-fn everywhere() -> Outline { arc(100.0, 45.0, 315.0, steps: 3) }
+fn everywhere() -> Outline { arc(130.0, 45.0, 315.0, steps: 3) }
 
 fn crescent() -> Outline {
   rim = arc(23.0, 35.0, -215.0)
@@ -97,18 +97,18 @@ fn waves() -> Outline {
     sea = sea.curve_to(x + 9.0, 18.0, x + 15.0, 9.0)
   }
 
-  sea.line_to(45.0, 70.0).line_to(-45.0, 70.0)
+  sea.line_to(45.0, 90.0).line_to(-45.0, 90.0)
 }
 
 const night_sky = [
   (-4.0, -28.0, 6.0),
   (-21.0, -19.0, 4.5),
   (21.0, -12.0, 6.5),
-  (-27.0, 3.0, 4.0),
-  (27.0, 6.0, 3.5),
-  (-16.0, 21.0, 5.5),
+  (-25.0, 8.0, 3.5),
+  (25.0, 3.0, 3.5),
+  (-17.0, 25.0, 4.5),
   (8.0, 21.0, 6.0),
-  (-1.0, 36.0, 4.0),
+  (-1.0, 40.0, 4.5),
 ]
 
 fn sparkles() -> List<Outline> {

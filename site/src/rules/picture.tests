@@ -1,5 +1,6 @@
 import ./genes { Genome, Lean, WingGenes, both }
-import ./pigment { Diet }
+import ./pattern { Pattern }
+import ./pigment { Diet, Pigment }
 import ./wings { grow }
 
 fn moon_on_amber(lean: Lean = :upright) -> Wings {
@@ -12,30 +13,46 @@ fn moon_on_amber(lean: Lean = :upright) -> Wings {
 }
 
 test "a blue moon over a gold wash folds into a green moon on amber" {
-  amber = light_at(moon_on_amber(), point(10.0, -75.0))
-  green = light_at(moon_on_amber(), point(-14.0, -63.0))
+  amber = light_at(moon_on_amber(), point(10.0, -96.0))
+  green = light_at(moon_on_amber(), point(-14.0, -84.0))
   expect amber.red > 220 and 160 < amber.green < 200 and amber.blue < 40
-  expect green.red < 50 and green.green > 110 and green.blue < 40
+  expect green.red < 60 and green.green > 110 and green.blue < 40
   expect light_at(moon_on_amber(), point(40.0, -30.0)) == lamp
 }
 
-test "the scattered shards fold into just two even colors" {
-  wings = moon_on_amber()
-  colors =
-    [point(10.0, -75.0), point(-14.0, -63.0), point(40.0, -30.0)].map(it => light_at(wings, it))
-  expect fold(wings).lights.all(light => colors.any(color => color.distance(light) <= 2))
+test "the scattered shards fold into a whole moon, with no gap and no stray green" {
+  moon = Pattern.moon.shape().moved(cut.heart_of_wing.x, cut.heart_of_wing.y)
+  picture = fold(moon_on_amber())
+  for i, spot in spots {
+    if not cut.shards.any(shard => shard.contains(spot)) { continue }
+    red = picture.lights[i].red
+    expect if moon.contains(spot) { red < 60 } else { red > 220 }
+  }
 }
 
-test "every pane lacks the stain in many of its shards" (genome: Genome) {
-  wings = grow(genome, Diet {})
+test "each pane holds just half of its pair's stain" (pattern: Pattern, tint: Pigment) {
+  genes = WingGenes { pattern: both(pattern), tint: both(tint), lean: both(:upright) }
+  wings = grow(Genome { front: genes, back: genes }, Diet {})
   for pane in [wings.front.left, wings.front.right, wings.back.left, wings.back.right] {
-    expect pane.shards.count(shard => shard.stain == lamp) >= pane.shards.size / 10
+    expect (2 * pane.shards.count(shard => shard.stain == lamp) - pane.shards.size).abs() <= 1
   }
 }
 
 test "a lean carries the pattern to that side" {
-  inner_edge = point(-14.0, -63.0)
+  outer_edge = point(-18.0, -86.0)
   leaning = moon_on_amber(lean: :right)
-  expect light_at(leaning, inner_edge).red > 220
-  expect light_at(leaning, inner_edge.turned(12.0)).red < 50
+  expect light_at(leaning, outer_edge).red > 180
+  expect light_at(leaning, outer_edge.turned(8.0)).red < 60
+}
+
+test "a meal never makes any spot of the picture brighter" (
+  genome: Genome,
+  diet: Diet,
+  meal: Pigment,
+) {
+  fed = diet.plus(meal) else return
+  (before, after) = (grow(genome, diet), grow(genome, fed))
+  for i in 0..spots.size by 13 {
+    expect light_at(after, spots[i]).is_no_brighter_than(light_at(before, spots[i]))
+  }
 }

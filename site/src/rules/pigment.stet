@@ -13,9 +13,9 @@ pub Pigment is Json
 // Glass that holds a single dose of the pigment.
 fn Pigment.one_dose(self) -> Light {
   match self {
-    :azure => Light { red: 200, green: 243, blue: 254 }
-    :rose => Light { red: 253, green: 202, blue: 230 }
-    :gold => Light { red: 255, green: 247, blue: 190 }
+    :azure => Light { red: 227, green: 250, blue: 255 }
+    :rose => Light { red: 254, green: 227, blue: 246 }
+    :gold => Light { red: 255, green: 251, blue: 220 }
   }
 }
 
@@ -26,8 +26,13 @@ pub fn Pigment.glass(self, doses: Size) -> Light {
 // A nymph is full after this many meals.
 pub const appetite = 5
 
-// What one copy of a tint gene puts in the wing of a nymph that was never fed.
-const unfed_doses = 2
+// What one copy of a tint gene puts in the wing of a nymph that was never fed, and what a meal
+// adds.
+const unfed_doses = 3
+const doses_in_meal = 2
+
+// Like glass that's blown by hand, some shards are thicker than others, and hold more doses.
+pub type Thickness = Int where 0 <= it <= 2
 
 pub type Meals = Int where 0 <= it <= appetite
 
@@ -63,10 +68,18 @@ pub fn Diet.plus(self, meal: Pigment) -> Diet? {
 }
 
 // The glass that one copy of a tint gene makes on this diet.
-pub fn Diet.stain(self, pigment: Pigment) -> Light { pigment.glass(unfed_doses + @meals(pigment)) }
+pub fn Diet.stain(self, pigment: Pigment, thickness: Thickness = 1) -> Light {
+  pigment.glass(unfed_doses + thickness + doses_in_meal * @meals(pigment))
+}
 
-pub proof fn a_meal_never_lightens_a_stain(diet: Diet, meal: Pigment, pigment: Pigment) {
+pub proof fn a_meal_never_lightens_a_stain(
+  diet: Diet,
+  meal: Pigment,
+  pigment: Pigment,
+  thickness: Thickness,
+) {
   claim if diet.plus(meal) is some(fed) {
-    fed.stain(pigment).is_no_brighter_than(diet.stain(pigment))
+    fed.stain(pigment, thickness: thickness)
+      .is_no_brighter_than(diet.stain(pigment, thickness: thickness))
   }
 }

@@ -6,6 +6,6 @@ test "a meal visibly deepens its own pigment, and leaves the others" (diet: Diet
   }
 }
 
-expect Diet {}.stain(:gold) == Light { red: 255, green: 239, blue: 142 }
+expect Diet {}.stain(:gold) == Light { red: 255, green: 239, blue: 141 }
 expect Diet { azure: 2, gold: 2 }.plus(:rose) == Diet { azure: 2, rose: 1, gold: 2 }
 expect Diet { azure: 3, gold: 2 }.plus(:rose) is none

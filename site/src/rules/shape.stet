@@ -52,7 +52,7 @@ pub fn Outline.mirrored(self) -> Outline {
   Outline { corners: @corners + @corners.reversed().map(corner => point(-corner.x, corner.y)) }
 }
 
-// The part of a convex outline in which `height` is negative. `height` has to be linear.
+// The part of an outline in which `height` is negative. `height` has to be linear.
 pub fn Outline.trimmed(self, height: fn(Point) -> F64) -> Outline {
   var corners = List<Point>()
   var from = @corners.last() else return self

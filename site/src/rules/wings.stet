@@ -3,13 +3,14 @@
 // The two wings of a pair share their pigment out between them, shard by shard. So each holds
 // scraps of the pair's pattern, and the pattern is whole only where one lies over the other.
 import random
+import ./blanks { Blank }
 import ./cut
 import ./genes { Genome, WingGenes }
 import ./light { Light, clear_glass }
 import ./pigment { Diet, Pigment }
 import ./shape { Outline, Point, Shape }
 
-pub const degrees_in_lean_step = 6.0
+pub const degrees_in_lean_step = 4.0
 
 // All of a shard has its `base` color, and the part that's inside the pattern has its `stain` too.
 pub data Shard { outline: Outline, base: Light, stain: Light }
@@ -22,35 +23,33 @@ pub data WingPair { left: Pane, right: Pane }
 // Only `grow` can make these, so all wings come from genes and meals.
 pub type Wings { pub readonly front: WingPair, pub readonly back: WingPair }
 
-// Every shard has a fleck of each of these, in one of the four panes. They make spread wings
-// motley, and they add up to the same ivory everywhere once the wings are folded.
-const front_flecks = [
-  Light { red: 226, green: 252, blue: 255 },
-  Light { red: 255, green: 228, blue: 244 },
-  Light { red: 255, green: 252, blue: 214 },
-]
-
 pub fn grow(genome: Genome, diet: Diet) -> Wings {
   Wings {
-    front: grow_pair(genome.front, diet, front_flecks),
-    back: grow_pair(genome.back, diet, []),
+    front: stain_pair(blanks.front, genome.front, diet),
+    back: stain_pair(blanks.back, genome.back, diet),
   }
 }
 
-fn grow_pair(genes: WingGenes, diet: Diet, flecks: [Light]) -> WingPair {
+fn stain_pair(pair: [Blank], genes: WingGenes, diet: Diet) -> WingPair {
   shown = genes.shown_pattern()
   pattern = shown.shape().moved(cut.heart_of_wing.x, cut.heart_of_wing.y)
   lean = degrees_in_lean_step * F64(genes.lean_steps())
-  stains = stains_of(genes, diet)
 
-  // The pattern seeds the sharing, so relatives that show the same one are scattered alike.
+  // The pattern seeds the dealing, so relatives that show the same one are scattered alike. Each
+  // pigment is dealt by itself, so a wing with two has shards of either color and of their mix.
   var rng = random.new(Int(shown))
+  deals = Pigment.all.map(_ => deal(pair.size, edit rng))
+
   var left = List<Shard>(), right = List<Shard>()
-  for outline in cut.shards {
-    bases = share_out(flecks, edit rng)
-    stained = share_out(stains, edit rng)
-    left.push(Shard { outline, base: bases.0, stain: stained.0 })
-    right.push(Shard { outline, base: bases.1, stain: stained.1 })
+  for i, blank in pair {
+    var left_stain = clear_glass, right_stain = clear_glass
+    for pigment in [genes.tint.from_mother, genes.tint.from_father] {
+      edit stain = if deals[Int(pigment)][i] { left_stain } else { right_stain }
+      stain = stain.through(diet.stain(pigment, thickness: blank.thickness))
+    }
+
+    left.push(Shard { outline: blank.outline, base: blank.left_base, stain: left_stain })
+    right.push(Shard { outline: blank.outline, base: blank.right_base, stain: right_stain })
   }
 
   WingPair {
@@ -59,21 +58,16 @@ fn grow_pair(genes: WingGenes, diet: Diet, flecks: [Light]) -> WingPair {
   }
 }
 
-// The glass that each pigment makes. Two copies of one pigment stay together, and are twice as
-// deep.
-fn stains_of(genes: WingGenes, diet: Diet) -> List<Light> {
-  (first, second) = (diet.stain(genes.tint.from_mother), diet.stain(genes.tint.from_father))
-  if first == second { [first.through(second)] } else { [first, second] }
-}
-
-// Gives each color to the left pane or to the right one, and returns the glass that each then has.
-fn share_out(colors: [Light], edit rng: random.Rng) -> (Light, Light) {
-  var left = clear_glass, right = clear_glass
-  for color in colors {
-    if rng.below(2) == 0 { left = left.through(color) } else { right = right.through(color) }
+// Says for each shard whether the left wing gets it. Of every two in a row each wing gets one, so
+// that neither can be dealt enough of the pattern to give it away.
+fn deal(shard_count: Size, edit rng: random.Rng) -> List<Bool> {
+  var goes_left = List<Bool>()
+  while goes_left.size < shard_count {
+    heads = rng.below(2) == 0
+    goes_left.extend([heads, not heads])
   }
 
-  (left, right)
+  goes_left
 }
 
 // The glass that this pane puts in the way at a spot, when it's folded.
