@@ -27,6 +27,14 @@ pub fn gene<T>(take from_mother: T, take from_father: T) -> Gene<T> {
 
 pub fn both<T: Copy>(allele: T) -> Gene<T> { gene(allele, allele) }
 
+pub fn wing_genes(
+  pattern: Gene<Pattern>,
+  tint: Gene<Pigment>,
+  lean: Gene<Lean> = both(:upright),
+) -> WingGenes {
+  WingGenes { pattern, tint, lean }
+}
+
 pub fn Gene.has<T: Equal>(self, allele: T) -> Bool {
   @from_mother == allele or @from_father == allele
 }

@@ -1,5 +1,5 @@
 fn wings(pattern: Gene<Pattern>, lean: Gene<Lean>) -> WingGenes {
-  WingGenes { pattern, tint: both(Pigment.gold), lean }
+  wing_genes(pattern, both(:gold), lean: lean)
 }
 
 test "an orb hides a moon, whichever parent it came from" {

@@ -70,6 +70,11 @@ fn deal(shard_count: Size, edit rng: random.Rng) -> List<Bool> {
   goes_left
 }
 
+// The color that a pair's pattern has where its two wings overlap, in glass of middling thickness.
+pub fn tint_of(genes: WingGenes, diet: Diet) -> Light {
+  diet.stain(genes.tint.from_mother).through(diet.stain(genes.tint.from_father))
+}
+
 // The glass that this pane puts in the way at a spot, when it's folded.
 pub fn Pane.glass_at(self, spot: Point) -> Light {
   on_wing = spot.turned(-@lean)

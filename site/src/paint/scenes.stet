@@ -1,0 +1,16 @@
+// Whole drawings, each of which fills a canvas.
+import browser
+import ../rules/wings { Wings }
+import ./body { Livery, paint_body }
+import ./glass { paint_panes, pose }
+import ./pen { ease, fresh_pen, look_at, mix }
+
+// A damselfly whose wings are between spread, at 0, and folded, at 1. The view closes in on the
+// picture as it forms.
+pub fn paint_specimen(canvas: HTMLCanvasElement, wings: Wings, livery: Livery, folded: F64) {
+  pen = fresh_pen(canvas) else return
+  closeness = ease((folded - 0.45) / 0.55)
+  look_at(pen, mix(14.0, -62.0, ease(folded / 0.9)), mix(208.0, 152.0, closeness))
+  paint_panes(pen, pose(wings, folded))
+  paint_body(pen, livery)
+}
