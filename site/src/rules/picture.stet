@@ -26,14 +26,18 @@ fn is_in_reach(spot: Point) -> Bool {
   [-2.0, 0.0, 2.0].any(steps => cut.outline.contains(spot.turned(steps * degrees_in_lean_step)))
 }
 
-// The light at each of the spots. Only `fold` can make one, so every picture comes from wings.
-pub type Picture { pub readonly lights: List<Light> }
-  claim @lights.size == spots.size
+// The light at each of the spots, and whether any wing is there. Only `fold` can make one, so
+// every picture comes from wings.
+pub type Picture { pub readonly lights: List<Light>, pub readonly is_glazed: List<Bool> }
+  claim @lights.size == spots.size and @is_glazed.size == spots.size
 
 pub fn fold(wings: Wings) -> Picture {
   claim every i, spot in spots { result.lights[i] == light_at(wings, spot) }
 
-  Picture { lights: spots.map(spot => light_at(wings, spot)) }
+  Picture {
+    lights: spots.map(spot => light_at(wings, spot)),
+    is_glazed: spots.map(spot => wings.front.left.covers(spot) or wings.back.left.covers(spot)),
+  }
 }
 
 pub fn light_at(wings: Wings, spot: Point) -> Light {

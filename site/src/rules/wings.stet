@@ -81,3 +81,5 @@ pub fn Pane.glass_at(self, spot: Point) -> Light {
   shard = @shards.first_where(it => it.outline.contains(on_wing)) else return clear_glass
   if @pattern.contains(on_wing) { shard.base.through(shard.stain) } else { shard.base }
 }
+
+pub fn Pane.covers(self, spot: Point) -> Bool { cut.outline.contains(spot.turned(-@lean)) }

@@ -57,14 +57,16 @@ pub view Specimen(fly: Damselfly, stays_spread: Bool = false) {
   }
 
   <div class="specimen">
-    <canvas
-      width="960"
-      height="680"
-      role="img"
-      aria-label="{fly.name}, with wings {@pose}"
-      on.mount={@canvas = element}
-      on.click={swing(not @is_closing, 0s)}
-    ></canvas>
+    // A click on the damselfly is a shortcut for the button below it.
+    <div role="presentation" on.click={swing(not @is_closing, 0s)}>
+      <canvas
+        width="960"
+        height="680"
+        role="img"
+        aria-label="{fly.name}, with wings {@pose}"
+        on.mount={@canvas = element}
+      ></canvas>
+    </div>
     <div class="fold-controls">
       <button
         class="small"
