@@ -9,7 +9,7 @@ pub fn name_of(color: Light) -> Str {
 }
 
 table name_of_gray(brightness: Int) -> Str {
-  0..=84   => "near black"
+  0..=84   => "black"
   85..=199 => "gray"
   else     => "ivory"
 }

@@ -1,0 +1,48 @@
+import ./damselfly { Damselfly }
+import ./genes { Gene, WingGenes }
+import ./judge { judge }
+import ./samples { picture_of }
+import ./wild { founders }
+
+// The wild damselflies that have arrived by the time that a commission opens.
+pub fn wild_stock(finished: Size) -> List<Damselfly> {
+  founders + regulars[..min(finished + 1, regulars.size)].filter_map(it => it.gift)
+}
+
+fn can_supply(stock: [WingGenes], wanted: WingGenes) -> Bool {
+  is_stocked(stock.map(it => it.pattern), wanted.pattern)
+    and is_stocked(stock.map(it => it.tint), wanted.tint)
+    and is_stocked(stock.map(it => it.lean), wanted.lean)
+}
+
+fn is_stocked<T: Equal>(stock: [Gene<T>], wanted: Gene<T>) -> Bool {
+  stock.any(it => it.has(wanted.from_mother)) and stock.any(it => it.has(wanted.from_father))
+}
+
+test "the wild stock always has every gene that the open emblem needs" {
+  for finished in 0..200 {
+    (stock, wanted) = (wild_stock(finished), commission(finished).emblem.genome)
+    expect can_supply(stock.map(fly => fly.genome.front), wanted.front)
+    expect can_supply(stock.map(fly => fly.genome.back), wanted.back)
+  }
+}
+
+test "no wild damselfly satisfies a regular collector" {
+  for finished, regular in regulars {
+    emblem = regular.emblem.picture()
+    for fly in wild_stock(finished) {
+      expect not judge(picture_of(fly.genome, diet: fly.diet), emblem).is_accepted()
+    }
+  }
+}
+
+test "every regular's emblem needs feeding" {
+  for regular in regulars {
+    unfed = picture_of(regular.emblem.genome, diet: Diet {})
+    expect not judge(unfed, regular.emblem.picture()).is_accepted()
+  }
+}
+
+test "travelers ask for many different emblems" {
+  expect Set.of(List.filled_by(20, i => commission(regulars.size + i).emblem.title)).size >= 18
+}
