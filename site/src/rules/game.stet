@@ -1,0 +1,167 @@
+// A whole game: the stud book, the light table, the pond and the gallery.
+import json { Json }
+import ./breeding { Luck, cross, is_child_of }
+import ./commissions { commission }
+import ./damselfly { Damselfly, Id, Parents }
+import ./genes { Genome }
+import ./judge { Verdict, judge }
+import ./light_table { Table }
+import ./names { name_for }
+import ./picture { fold }
+import ./pigment { Diet, Pigment }
+import ./wild { founders }
+import ./wings { grow }
+
+pub const clutch_size = 8
+
+// Once a nymph has emerged, `adult` says which damselfly it became.
+pub data Nymph is Json { genome: Genome, diet: Diet = Diet {}, adult: Id? = none }
+
+pub data Clutch is Json { parents: Parents, nymphs: List<Nymph> }
+
+pub type Game {
+  // Every damselfly that the player has had, including those that were released.
+  pub readonly book: List<Damselfly>,
+  pub readonly light_table: Table,
+  pub readonly pond: Clutch? = none,
+  // The damselfly that satisfied each collector so far.
+  pub readonly gallery: List<Id> = [],
+  // Whether the player can see the genes and meals that make the open emblem.
+  pub readonly is_recipe_open: Bool = true,
+}
+  // Every bred damselfly, and every nymph, has one copy of each gene from each of its parents.
+  claim every fly in @book {
+    if fly.parents is some(parents) { descends(fly.genome, parents, @book) }
+  }
+  claim if @pond is some(clutch) {
+    are_in(clutch.parents, @book)
+      and (every nymph in clutch.nymphs { descends(nymph.genome, clutch.parents, @book) })
+  }
+  // A wild damselfly is never released, so no gene can be lost for good.
+  claim every fly in @book { not (fly.is_wild() and fly.is_released) }
+  claim is_at_home(@light_table.left, @book) and is_at_home(@light_table.right, @book)
+  claim every id in @gallery { id < @book.size }
+  claim every method { keeps_wings(old @book, @book) }
+
+pub Game is Json
+
+fn are_in(parents: Parents, book: [Damselfly]) -> Bool {
+  parents.mother < book.size and parents.father < book.size and parents.mother != parents.father
+}
+
+fn descends(child: Genome, parents: Parents, book: [Damselfly]) -> Bool {
+  are_in(parents, book)
+    and is_child_of(child, book[parents.mother].genome, book[parents.father].genome)
+}
+
+fn is_at_home(id: Id, book: [Damselfly]) -> Bool { id < book.size and not book[id].is_released }
+
+// An adult's genes and tints never change, and it never leaves the book.
+spec fn keeps_wings(before: [Damselfly], after: [Damselfly]) -> Bool {
+  before.size <= after.size
+    and (every id, fly in before {
+      after[id].genome == fly.genome and after[id].diet == fly.diet
+    })
+}
+
+pub fn Game.new() -> Game {
+  Game { book: founders, light_table: Table { left: 0, right: 1, older: :left } }
+}
+
+pub fn Game.choose(edit self, id: Id) {
+  if is_at_home(id, @book) { @light_table = @light_table.choosing(id) }
+}
+
+// Pairs the two on the light table. Their clutch, with a nymph for each egg, replaces the last one.
+pub fn Game.pair(edit self, eggs: [Luck]) {
+  claim @pond is some(clutch)
+    and clutch.nymphs.size == eggs.size
+    and clutch.parents == Parents { mother: @light_table.left, father: @light_table.right }
+
+  (mother, father) = (@light_table.left, @light_table.right)
+  nymphs =
+    eggs.map(luck => Nymph { genome: cross(@book[mother].genome, @book[father].genome, luck) })
+  @pond = Clutch { parents: Parents { mother, father }, nymphs }
+}
+
+// The nymph at this place in the clutch, unless it has emerged.
+pub fn Game.swimming(self, place: Size) -> Nymph? {
+  nymph = try (try @pond).nymphs.get(place)
+  if nymph.adult is none { nymph } else { none }
+}
+
+// Returns false if there's no hungry nymph at that place.
+pub fn Game.feed(edit self, place: Size, meal: Pigment) -> Bool {
+  claim result == (old @swimming(place) is some(nymph) and not nymph.diet.is_full())
+
+  nymph = @swimming(place) else return false
+  diet = nymph.diet.plus(meal) else return false
+  if edit @pond is some(clutch) { clutch.nymphs[place].diet = diet }
+  true
+}
+
+// Turns a nymph into an adult, and puts that on the light table.
+pub fn Game.emerge(edit self, place: Size) -> Id? {
+  claim (result is none) == (old @swimming(place) is none)
+  claim @swimming(place) is none
+  claim if old @swimming(place) is some(nymph) {
+    result is some(id) and @book[id].genome == nymph.genome and @book[id].diet == nymph.diet
+  }
+
+  nymph = try @swimming(place)
+  parents = (try @pond).parents
+  id = @book.size
+  @book.push(Damselfly {
+    name: name_for(@book.count(fly => not fly.is_wild())),
+    genome: nymph.genome,
+    diet: nymph.diet,
+    parents,
+    generation: max(@book[parents.mother].generation, @book[parents.father].generation) + 1,
+  })
+
+  if edit @pond is some(clutch) { clutch.nymphs[place].adult = id }
+  @light_table = @light_table.choosing(id)
+  id
+}
+
+pub fn Game.can_release(self, id: Id) -> Bool {
+  is_at_home(id, @book) and not @book[id].is_wild() and not @light_table.has(id)
+}
+
+pub fn Game.release(edit self, id: Id) {
+  if @can_release(id) { @book[id].is_released = true }
+}
+
+pub fn Game.call_back(edit self, id: Id) {
+  if id < @book.size { @book[id].is_released = false }
+}
+
+pub fn Game.open_recipe(edit self, is_open: Bool) { @is_recipe_open = is_open }
+
+// What the collector with this number thinks of a damselfly.
+pub fn verdict_on(fly: Damselfly, collector: Size) -> Verdict {
+  judge(fold(fly.wings()), commission(collector).emblem.picture())
+}
+
+// Shows a damselfly to the collector who's waiting. If it's accepted, its portrait goes in the
+// gallery, and the next collector arrives.
+pub fn Game.show(edit self, id: Id) -> Bool {
+  spec emblem = commission(old @gallery.size).emblem.picture()
+  claim result
+    == (is_at_home(id, old @book)
+      and judge(fold(grow(old @book[id].genome, old @book[id].diet)), emblem).is_accepted())
+  claim if result { @gallery == old @gallery + [id] } else { identical(self, old self) }
+
+  if not is_at_home(id, @book) or not verdict_on(@book[id], @gallery.size).is_accepted() {
+    return false
+  }
+
+  @gallery.push(id)
+  @is_recipe_open = false
+  if commission(@gallery.size).gift is some(gift) {
+    @book.push(Damselfly { name: gift.name, genome: gift.genome, diet: gift.diet })
+    @light_table = @light_table.choosing(id).choosing(@book.size - 1)
+  }
+
+  true
+}

@@ -1,0 +1,93 @@
+import ./breeding { Toss, WingLuck, toss_coins }
+
+// An egg that gets every first copy from both parents, or every second copy.
+fn egg(gives_first: Bool) -> Luck {
+  toss = Toss { mother_gives_first: gives_first, father_gives_first: gives_first }
+  wings = WingLuck { pattern: toss, tint: toss, lean: toss }
+  Luck { front: wings, back: wings }
+}
+
+// Two of Selene and Marigold's young hide a moon. One of their own young has two, and is unfed.
+pub fn game_with_moon_nymph() -> Game {
+  var game = Game()
+  game.pair([egg(false), egg(false)])
+  expect game.emerge(0) == 3 and game.emerge(1) == 4
+  game.pair([egg(true), egg(false)])
+  game
+}
+
+pub fn feed_for_amber(edit game: Game, place: Size) {
+  for meal in [Pigment.azure, :azure, :gold, :gold, :gold] { expect game.feed(place, meal) }
+}
+
+test "the first emblem can be bred in two generations, and then the next collector brings a gift" {
+  var game = game_with_moon_nymph()
+  feed_for_amber(edit game, 0)
+  expect game.emerge(0) == 5 and game.book[5].generation == 2
+  expect not game.show(4) and game.gallery == []
+  expect game.show(5) and game.gallery == [5]
+  expect game.book[6].name == "Marina" and game.light_table.has(6)
+  expect not game.show(5)
+}
+
+test "a nymph emerges once, and eats nothing afterward or when it's full" {
+  var game = game_with_moon_nymph()
+  feed_for_amber(edit game, 0)
+  expect not game.feed(0, :rose)
+  expect game.emerge(1) == 5 and game.emerge(1) is none and not game.feed(1, :rose)
+  expect game.emerge(2) is none and game.book.size == 6
+}
+
+test "meals aren't inherited" {
+  var game = Game()
+  game.pair([egg(true)])
+  expect game.swimming(0)?.diet == Diet {}
+}
+
+test "only a bred damselfly that's off the table can be released" {
+  var game = game_with_moon_nymph()
+  game.choose(4)
+  game.choose(0)
+  for id in 0..6 { game.release(id) }
+  expect game.book.map(fly => fly.is_released) == [false, false, false, true, false]
+  game.choose(3)
+  expect not game.light_table.has(3)
+  game.call_back(3)
+  game.choose(3)
+  expect game.light_table.has(3)
+}
+
+type Small = Int where 0 <= it < 9
+
+type Move =
+  | choose(Small)
+  | pair
+  | feed(Small, Pigment)
+  | emerge(Small)
+  | release(Small)
+  | call_back(Small)
+
+test "any game reads back as it was saved" (moves: List<Move>) {
+  var game = Game()
+  for move in moves {
+    match move {
+      :choose(id) => game.choose(id)
+      :pair => game.pair(List.filled_by(clutch_size, _ => toss_coins()))
+      :feed(place, meal) => _ = game.feed(place, meal)
+      :emerge(place) => _ = game.emerge(place)
+      :release(id) => game.release(id)
+      :call_back(id) => game.call_back(id)
+    }
+  }
+
+  expect json.try_decode<Game>(json.encode(game)) == game
+}
+
+test "a saved game with a forged gene is refused" {
+  saved = json.encode(game_with_moon_nymph())
+  forged = saved.replace(
+    `"from_mother":"moon","from_father":"orb"`,
+    `"from_mother":"star","from_father":"orb"`,
+  )
+  expect forged != saved and json.try_decode<Game>(forged) is none
+}
