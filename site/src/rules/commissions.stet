@@ -23,10 +23,13 @@ fn traveler(number: Size) -> Commission {
   }
 }
 
-fn dream_up(seed: Int) -> Emblem {
-  var rng = random.new(seed)
-  figure = pick(Pattern.all.filter(it => it.is_figure), edit rng)
-  ground = pick(Pattern.all.filter(it => not it.is_figure), edit rng)
+fn dream_up(number: Size) -> Emblem {
+  var rng = random.new(number)
+
+  // Taking the patterns in turn keeps one traveler's emblem unlike the last one's.
+  figures = Pattern.all.filter(it => it.is_figure)
+  grounds = Pattern.all.filter(it => not it.is_figure)
+  (figure, ground) = (figures[number % figures.size], grounds[number % grounds.size])
   lean = both(pick(Lean.all, edit rng))
 
   // The figure has a pigment that the ground lacks, so that it stands out.

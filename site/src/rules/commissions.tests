@@ -1,11 +1,12 @@
 import ./damselfly { Damselfly }
 import ./genes { Gene, WingGenes }
 import ./judge { judge }
+import ./odds { perfect_eggs }
 import ./samples { picture_of }
 import ./wild { founders }
 
 // The wild damselflies that have arrived by the time that a commission opens.
-pub fn wild_stock(finished: Size) -> List<Damselfly> {
+fn wild_stock(finished: Size) -> List<Damselfly> {
   founders + regulars[..min(finished + 1, regulars.size)].filter_map(it => it.gift)
 }
 
@@ -32,6 +33,17 @@ test "no wild damselfly satisfies a regular collector" {
     emblem = regular.emblem.picture()
     for fly in wild_stock(finished) {
       expect not judge(picture_of(fly.genome, diet: fly.diet), emblem).is_accepted()
+    }
+  }
+}
+
+test "no child of two wild damselflies shows all the traits of a regular's emblem" {
+  for finished, regular in regulars {
+    stock = wild_stock(finished)
+    for a, mother in stock {
+      for father in stock[..a] {
+        expect perfect_eggs(mother.genome, father.genome, regular.emblem.genome) == 0
+      }
     }
   }
 }
