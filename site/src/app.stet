@@ -1,12 +1,16 @@
-import ./rules/wild { founders }
-import ./views/specimen { Specimen }
+import widgets/tooltips
+import ./views/collector { Collector }
+import ./views/light_table { LightTable }
 
 view Page() {
-  <main>
-    <h1>"Stained Glass Damselflies"</h1>
-    <div class="lamp light">
-      <Specimen fly={founders[0]} stays_spread={true}/>
-      <Specimen fly={founders[1]}/>
-    </div>
-  </main>
+  <div class="studio">
+    <header class="masthead">
+      <h1>"Stained Glass Damselflies"</h1>
+    </header>
+    <Collector/>
+    <main class="room">
+      <LightTable/>
+    </main>
+    <tooltips.Tooltips/>
+  </div>
 }

@@ -60,7 +60,10 @@ fn tint(pen: Pen, area: Outline, glass: Light) {
 
 fn paint_veins(pen: Pen) {
   trace_all(pen, cut.shards + cut.beads)
-  stroke(pen, "rgb(35 28 43 / 0.5)", 0.4)
+
+  // A faint shadow along each vein makes the glass between them look domed.
+  stroke(pen, "rgb(60 30 70 / 0.035)", 2.0)
+  stroke(pen, "rgb(35 28 43 / 0.42)", 0.36)
   trace_outline(pen, cut.outline)
   stroke(pen, lead, 0.8)
 }

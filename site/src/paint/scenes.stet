@@ -14,3 +14,10 @@ pub fn paint_specimen(canvas: HTMLCanvasElement, wings: Wings, livery: Livery, f
   paint_panes(pen, pose(wings, folded))
   paint_body(pen, livery)
 }
+
+// Only the folded wings.
+pub fn paint_portrait(canvas: HTMLCanvasElement, wings: Wings) {
+  pen = fresh_pen(canvas) else return
+  look_at(pen, -68.0, 132.0)
+  paint_panes(pen, pose(wings, 1.0))
+}

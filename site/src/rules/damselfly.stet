@@ -22,3 +22,7 @@ pub data Damselfly is Json {
 pub fn Damselfly.is_wild(self) -> Bool { @parents is none }
 
 pub fn Damselfly.wings(self) -> Wings { grow(@genome, @diet) }
+
+pub fn Damselfly.rank(self) -> Text {
+  if @is_wild() { "Wild" } else { "Generation {@generation}" }
+}

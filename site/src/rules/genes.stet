@@ -4,10 +4,10 @@ import ./pattern { Pattern }
 import ./pigment { Pigment }
 
 // Each copy of a lean gene tips the resting wings a step to one side, or leaves them upright.
-pub table Lean | steps: Int | arrow: Str {
-  left         | -1         | "↖"
-  upright      | 0          | "↑"
-  right        | 1          | "↗"
+pub table Lean | steps: Int {
+  left         | -1
+  upright      | 0
+  right        | 1
 }
 
 pub Lean is Json
@@ -43,6 +43,11 @@ pub fn Gene.has<T: Equal>(self, allele: T) -> Bool {
 pub fn WingGenes.shown_pattern(self) -> Pattern {
   (first, second) = (@pattern.from_mother, @pattern.from_father)
   if Int(first) <= Int(second) { first } else { second }
+}
+
+// The other copy, which may be the same pattern again.
+pub fn WingGenes.second_pattern(self) -> Pattern {
+  if @shown_pattern() == @pattern.from_mother { @pattern.from_father } else { @pattern.from_mother }
 }
 
 // The two copies of the lean gene add up. A positive number is to the right.

@@ -83,3 +83,10 @@ pub proof fn a_meal_never_lightens_a_stain(
       .is_no_brighter_than(diet.stain(pigment, thickness: thickness))
   }
 }
+
+// As in "2 azure and 3 gold".
+pub fn Diet.in_words(self) -> Text {
+  eaten = Pigment.all.filter(it => @meals(it) > 0).map(it => "{@meals(it)} {it.name}")
+  last = eaten.last() else return "nothing"
+  if eaten.size == 1 { last } else { "{eaten[..eaten.size - 1].join(", ")} and {last}" }
+}

@@ -9,3 +9,5 @@ test "a meal visibly deepens its own pigment, and leaves the others" (diet: Diet
 expect Diet {}.stain(:gold) == Light { red: 255, green: 239, blue: 141 }
 expect Diet { azure: 2, gold: 2 }.plus(:rose) == Diet { azure: 2, rose: 1, gold: 2 }
 expect Diet { azure: 3, gold: 2 }.plus(:rose) is none
+expect Diet {}.in_words() == "nothing" and Diet { rose: 4 }.in_words() == "4 rose"
+expect Diet { azure: 1, rose: 2, gold: 2 }.in_words() == "1 azure, 2 rose and 2 gold"

@@ -4,5 +4,5 @@
 canvas { display: block; width: 100%; cursor: pointer; mask-image: linear-gradient(to top, transparent, #000 5%) }
 
 .fold-controls { display: flex; align-items: center; gap: 0.75rem; width: min(16rem, 90%) }
-.fold-controls button { flex: none; width: 4.6rem }
+.fold-controls button { flex: none; width: 4.6rem; background: #352c4b; color: #fff }
 .fold-controls input { flex: 1; min-width: 0 }

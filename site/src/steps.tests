@@ -1,0 +1,22 @@
+// Steps and questions that the page tests share.
+import json
+import test_tabs { BrowserTab, css, open_blank_tab }
+import ./rules/game { Game }
+
+pub fn open_game(game: Game) -> BrowserTab {
+  tab = open_blank_tab()
+  tab.store(:local, "game", json.encode(game))
+  tab.visit("/")
+  tab
+}
+
+pub fn saved_game(tab: BrowserTab) -> Game {
+  json.decode<Game>(tab.stored(:local, "game") else panic("nothing is saved"))
+}
+
+pub fn on_table(tab: BrowserTab) -> List<Text> { tab.texts(css(".label h2")) }
+
+// What a screen reader says for each of the six genes in a card.
+pub fn genes_in(tab: BrowserTab, card: Str) -> List<Text> {
+  [2, 3, 4, 6, 7, 8].map(child => tab.name_of(css("{card} .gene:nth-child({child})")))
+}

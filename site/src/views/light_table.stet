@@ -1,0 +1,42 @@
+// The light table, where two damselflies are compared.
+import ../rules/damselfly { Damselfly, Id }
+import ../studio
+import ./gene_card { GeneCard }
+import ./perches { Perches }
+import ./specimen { Specimen }
+
+pub view LightTable() {
+  live pair = studio.game.light_table
+  live left = studio.game.book[@pair.left]
+  live right = studio.game.book[@pair.right]
+
+  // A newcomer sees the whole idea at once: one damselfly spread, and the other folding.
+  live is_first_visit = studio.game.pond is none and @pair.left == 0
+
+  <div class="lamp light">
+    <Specimen key={@pair.left} fly={@left} stays_spread={@is_first_visit}/>
+    <Specimen key={@pair.right} fly={@right}/>
+  </div>
+  <div class="bench">
+    <Label fly={@left}/>
+    <Label fly={@right}/>
+  </div>
+  <Perches/>
+}
+
+view Label(fly: Damselfly) {
+  <article class="label" aria-label={fly.name}>
+    <header>
+      <hgroup>
+        <h2>{fly.name}</h2>
+        <p>{lineage(fly, studio.game.book)}</p>
+      </hgroup>
+    </header>
+    <GeneCard genome={fly.genome} recipe={studio.recipe}/>
+  </article>
+}
+
+fn lineage(fly: Damselfly, book: [Damselfly]) -> Text {
+  parents = fly.parents else return fly.rank()
+  "{fly.rank()}, of {book[parents.mother].name} and {book[parents.father].name}"
+}

@@ -1,0 +1,41 @@
+import test_tabs { css, open_tab }
+import ../steps { genes_in, on_table }
+
+with test_tabs
+
+test "choosing any two in turn puts them on the table, and they stay after a reload" {
+  tab = open_tab("/")
+  expect on_table(tab) == ["Selene", "Marigold"]
+  tab.click("Choose Selene")
+  tab.click("Choose Ember")
+  expect on_table(tab) == ["Selene", "Ember"]
+  tab.double_click("Choose Marigold")
+  tab.reload()
+  expect on_table(tab) == ["Marigold", "Ember"]
+  expect tab.texts(css(".tile[aria-pressed=true] b")) == ["Ember", "Marigold"]
+}
+
+test "a label shows both copies of each gene, marked against the recipe" {
+  tab = open_tab("/")
+  expect genes_in(tab, ".label[aria-label=Selene]") == [
+    "Front pattern: moon, twice. It shows as in the recipe.",
+    "Front tint: rose mixed with azure. One copy is what the recipe needs.",
+    "Front lean: upright, twice. It shows as in the recipe.",
+    "Back pattern: rays hiding wash. One copy is what the recipe needs.",
+    "Back tint: gold, twice. It shows as in the recipe.",
+    "Back lean: upright, twice. It shows as in the recipe.",
+  ]
+
+  expect tab.texts(css(".label[aria-label=Selene] .masked")) == ["Wash"]
+  expect tab.name_of(css("[aria-label='Choose Selene'] .pips"))
+    == "4 of 6 traits shown, and 2 carried"
+  expect tab.name_of(css("[aria-label='Choose Ember'] .pips"))
+    == "2 of 6 traits shown, and 0 carried"
+}
+
+test "closing the recipe hides every hint" {
+  tab = open_tab("/")
+  expect tab.is_visible("Feed the nymph 2 azure and 3 gold.") and tab.count(css(".pips")) == 3
+  tab.click("Show the recipe")
+  expect tab.count(css(".meals, .pips, .shown, .carried")) == 0
+}
