@@ -42,15 +42,17 @@ p { margin: 0 }
 .masthead h1 {
   background: linear-gradient(90deg, var(--azure), var(--rose) 55%, var(--gold)) text;
   color: transparent;
+  margin: 0;
   font-size: 1.65rem;
 }
 
-.room { grid-area: room; display: grid; gap: 1rem; min-width: 0 }
+main { grid-area: room }
+.room { display: grid; grid-template-columns: minmax(0, 1fr); gap: 1rem; margin: 0; padding: 0 }
 .collector { grid-area: collector; position: sticky; top: 0.75rem }
 
 .panel { border: 1px solid var(--border); border-radius: 16px; background: var(--card) }
 .heading { display: flex; flex-wrap: wrap; align-items: baseline; gap: 0 0.75rem }
-.heading h2 { font-size: 1.15rem }
+.heading h2 { margin: 0; font-size: 1.15rem }
 .eyebrow { color: var(--primary-text); font-size: 0.72rem; letter-spacing: 0.12em; text-transform: uppercase }
 
 /* A card that's chosen by a click. */

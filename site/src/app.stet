@@ -1,16 +1,35 @@
+import widgets/dialog
+import widgets/tabs
 import widgets/tooltips
+import ./studio { Room }
 import ./views/collector { Collector }
 import ./views/light_table { LightTable }
+import ./views/pond { Pond }
 
 view Page() {
   <div class="studio">
     <header class="masthead">
       <h1>"Stained Glass Damselflies"</h1>
+      <tabs.Tabs
+        id="rooms"
+        aria-label="Rooms"
+        items={Room.all}
+        selected={studio.room}
+        on.select={studio.enter(value)}
+      >
+        view label(room) { {room.label} }
+      </tabs.Tabs>
     </header>
     <Collector/>
-    <main class="room">
-      <LightTable/>
+    <main>
+      <tabs.Panel id="rooms" class="room">
+        match studio.room {
+          :light_table => <LightTable/>
+          :pond => <Pond/>
+        }
+      </tabs.Panel>
     </main>
+    <dialog.ConfirmDialog/>
     <tooltips.Tooltips/>
   </div>
 }

@@ -6,6 +6,9 @@ import ./rules/game { Game }
 pub fn open_game(game: Game) -> BrowserTab {
   tab = open_blank_tab()
   tab.store(:local, "game", json.encode(game))
+
+  // A test has to paint every frame that it waits through.
+  tab.set_frame_rate(5)
   tab.visit("/")
   tab
 }

@@ -1,9 +1,22 @@
 // The page's state: the saved game, and where the player is in it.
 import storage
+import widgets/dialog
+import ./rules/breeding { toss_coins }
 import ./rules/commissions { commission }
 import ./rules/damselfly { Id }
-import ./rules/game { Game }
+import ./rules/game { Game, clutch_size }
 import ./rules/genes { Genome }
+import ./rules/pigment { Pigment }
+
+pub table Room | label: Str {
+  light_table  | "Light table"
+  pond         | "Pond"
+}
+
+pub var room = Room.light_table
+
+// The place in the clutch of the nymph that's being looked at.
+pub var watched: Size = 0
 
 live saved = storage.slot("game", Game())
 
@@ -16,3 +29,38 @@ pub live recipe: Genome? = if @game.is_recipe_open { @request.emblem.genome } el
 pub fn choose(id: Id) { @saved.change(it => it.choose(id)) }
 
 pub fn open_recipe(is_open: Bool) { @saved.change(it => it.open_recipe(is_open)) }
+
+pub fn enter(room: Room) { @room = room }
+
+pub action pair() {
+  skip if running
+
+  if @game.has_fed_nymph() {
+    detail = "A nymph that you've fed hasn't emerged. It will swim off when the new clutch hatches."
+    if not await dialog.confirm("Start a new clutch?", detail: detail, accept: "Pair anyway") {
+      return
+    }
+  }
+
+  eggs = List.filled_by(clutch_size, _ => toss_coins())
+  @saved.change(it => it.pair(eggs))
+  @room = :pond
+  watch(0)
+}
+
+// On a narrow screen the nymph is far above its card, and moving the focus brings it into view.
+pub fn watch(place: Size) {
+  @watched = place
+  Window.focus("care")
+}
+
+pub fn feed(meal: Pigment) {
+  place = @watched
+  _ = @saved.change(it => it.feed(place, meal))
+}
+
+pub fn emerge() {
+  place = @watched
+  _ = @saved.change(it => it.emerge(place))
+  Window.focus("care")
+}

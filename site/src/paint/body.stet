@@ -4,7 +4,7 @@ import math { pi }
 import ../rules/genes { Genome }
 import ../rules/pigment { Diet }
 import ../rules/wings { tint_of }
-import ./pen { Pen, fill, glaze, lead, stroke, trace_oval }
+import ./drawing { Pen, fill, glaze, lead, stroke, trace_oval }
 
 // The colors that a damselfly's front and back wings are stained.
 pub data Livery { front: Text, back: Text }

@@ -5,7 +5,7 @@ import ../rules/cut
 import ../rules/light { Light, clear_glass }
 import ../rules/shape { Outline, radians }
 import ../rules/wings { Pane, Wings }
-import ./pen { Pen, ease, fill, lead, mix, stroke, trace_all, trace_outline }
+import ./drawing { Pen, ease, fill, lead, mix, stroke, trace_all, trace_outline }
 
 // A pane, and how many degrees clockwise from upright it's held.
 pub data HeldPane { pane: Pane, angle: F64 }

@@ -3,7 +3,7 @@ import browser
 import ../rules/wings { Wings }
 import ./body { Livery, paint_body }
 import ./glass { paint_panes, pose }
-import ./pen { ease, fresh_pen, look_at, mix }
+import ./drawing { ease, fresh_pen, look_at, mix }
 
 // A damselfly whose wings are between spread, at 0, and folded, at 1. The view closes in on the
 // picture as it forms.

@@ -90,6 +90,12 @@ pub fn Game.swimming(self, place: Size) -> Nymph? {
   if nymph.adult is none { nymph } else { none }
 }
 
+// Whether a new clutch would displace a nymph that the player has started to raise.
+pub fn Game.has_fed_nymph(self) -> Bool {
+  @pond is some(clutch)
+    and clutch.nymphs.any(nymph => nymph.adult is none and nymph.diet != Diet {})
+}
+
 // Returns false if there's no hungry nymph at that place.
 pub fn Game.feed(edit self, place: Size, meal: Pigment) -> Bool {
   claim result == (old @swimming(place) is some(nymph) and not nymph.diet.is_full())

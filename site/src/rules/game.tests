@@ -1,24 +1,5 @@
-import ./breeding { Toss, WingLuck, toss_coins }
-
-// An egg that gets every first copy from both parents, or every second copy.
-fn egg(gives_first: Bool) -> Luck {
-  toss = Toss { mother_gives_first: gives_first, father_gives_first: gives_first }
-  wings = WingLuck { pattern: toss, tint: toss, lean: toss }
-  Luck { front: wings, back: wings }
-}
-
-// Two of Selene and Marigold's young hide a moon. One of their own young has two, and is unfed.
-pub fn game_with_moon_nymph() -> Game {
-  var game = Game()
-  game.pair([egg(false), egg(false)])
-  expect game.emerge(0) == 3 and game.emerge(1) == 4
-  game.pair([egg(true), egg(false)])
-  game
-}
-
-pub fn feed_for_amber(edit game: Game, place: Size) {
-  for meal in [Pigment.azure, :azure, :gold, :gold, :gold] { expect game.feed(place, meal) }
-}
+import ./breeding { toss_coins }
+import ./samples { egg, feed_for_amber, game_with_moon_nymph }
 
 test "the first emblem can be bred in two generations, and then the next collector brings a gift" {
   var game = game_with_moon_nymph()

@@ -43,7 +43,7 @@ pub fn forecast(mother: Genome, father: Genome, recipe: Genome) -> Text {
 
 fn why_not(lacked: [Text]) -> Text {
   if lacked.is_empty() {
-    return "They carry all that's needed, but it will take another generation."
+    return "They carry all that's needed, but it will take more than one generation."
   }
 
   "Neither has a copy of {lacked.join(", or ")}."

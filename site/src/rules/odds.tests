@@ -39,7 +39,7 @@ test "Selene shows four traits of the green moon on amber, and carries the other
   expect count_traits(selene, on_amber(:moon), :carried) == 2
   expect forecast(selene, selene, on_amber(:moon))
     == "Each nymph has a 1 in 16 chance of all six traits."
-  expect forecast(selene, founders[1].genome, on_amber(:moon)).ends_with("another generation.")
+  expect forecast(selene, founders[1].genome, on_amber(:moon)).ends_with("one generation.")
   expect forecast(founders[1].genome, founders[2].genome, on_amber(:moon, lean: :left))
     == "Neither has a copy of moon in front, or left lean in front."
   expect forecast(on_amber(:moon), on_amber(:moon), on_amber(:moon)).starts_with("Every")

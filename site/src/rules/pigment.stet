@@ -48,7 +48,9 @@ pub fn Diet.meals(self, pigment: Pigment) -> Meals {
   }
 }
 
-pub fn Diet.is_full(self) -> Bool { @azure + @rose + @gold == appetite }
+pub fn Diet.room(self) -> Int { appetite - @azure - @rose - @gold }
+
+pub fn Diet.is_full(self) -> Bool { @room() == 0 }
 
 // The diet after one more meal, or none if the nymph is full.
 pub fn Diet.plus(self, meal: Pigment) -> Diet? {

@@ -1,8 +1,10 @@
-// Genes and pictures that several tests use.
+// Genes, pictures and games that several tests use.
+import ./breeding { Luck, Toss, WingLuck }
+import ./game { Game }
 import ./genes { Genome, Lean, both, wing_genes }
 import ./pattern { Pattern }
 import ./picture { Picture, fold }
-import ./pigment { Diet }
+import ./pigment { Diet, Pigment }
 import ./wings { grow }
 
 pub const well_fed = Diet { azure: 2, gold: 3 }
@@ -16,3 +18,23 @@ pub fn on_amber(figure: Pattern, lean: Lean = :upright) -> Genome {
 }
 
 pub fn picture_of(genome: Genome, diet: Diet = well_fed) -> Picture { fold(grow(genome, diet)) }
+
+// An egg that gets every first copy from both parents, or every second copy.
+pub fn egg(gives_first: Bool) -> Luck {
+  toss = Toss { mother_gives_first: gives_first, father_gives_first: gives_first }
+  wings = WingLuck { pattern: toss, tint: toss, lean: toss }
+  Luck { front: wings, back: wings }
+}
+
+// Two of Selene and Marigold's young hide a moon. One of their own young has two, and is unfed.
+pub fn game_with_moon_nymph() -> Game {
+  var game = Game()
+  game.pair([egg(false), egg(false)])
+  expect game.emerge(0) == 3 and game.emerge(1) == 4
+  game.pair([egg(true), egg(false)])
+  game
+}
+
+pub fn feed_for_amber(edit game: Game, place: Size) {
+  for meal in [Pigment.azure, :azure, :gold, :gold, :gold] { expect game.feed(place, meal) }
+}

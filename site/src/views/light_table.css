@@ -1,4 +1,4 @@
-.bench { display: grid; grid-template-columns: 1fr 1fr; gap: 0.75rem 1.5rem }
+.bench { display: grid; grid-template-columns: 1fr 15rem 1fr; gap: 0.75rem 1.5rem }
 .label { display: grid; align-content: start; gap: 0.4rem; min-width: 0 }
 .label header { display: flex; align-items: center; justify-content: space-between; gap: 0.5rem }
 .label h2 { font-size: 1.25rem; line-height: 1.15 }

@@ -1,7 +1,8 @@
-// The light table, where two damselflies are compared.
+// The light table, where two damselflies are compared and paired.
 import ../rules/damselfly { Damselfly, Id }
 import ../studio
 import ./gene_card { GeneCard }
+import ./pairing { Odds, Pairing }
 import ./perches { Perches }
 import ./specimen { Specimen }
 
@@ -19,9 +20,11 @@ pub view LightTable() {
   </div>
   <div class="bench">
     <Label fly={@left}/>
+    <Pairing mother={@left} father={@right}/>
     <Label fly={@right}/>
   </div>
   <Perches/>
+  <Odds mother={@left} father={@right}/>
 }
 
 view Label(fly: Damselfly) {

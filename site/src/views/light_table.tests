@@ -1,5 +1,6 @@
 import test_tabs { css, open_tab }
-import ../steps { genes_in, on_table }
+import ../rules/samples { game_with_moon_nymph }
+import ../steps { genes_in, on_table, open_game }
 
 with test_tabs
 
@@ -31,6 +32,28 @@ test "a label shows both copies of each gene, marked against the recipe" {
     == "4 of 6 traits shown, and 2 carried"
   expect tab.name_of(css("[aria-label='Choose Ember'] .pips"))
     == "2 of 6 traits shown, and 0 carried"
+}
+
+test "the odds for Selene and Ember are Mendel's" {
+  tab = open_tab("/")
+  tab.click("Choose Selene")
+  tab.click("Choose Ember")
+  expect tab.texts(css("dd")) == [
+    "orb 100%",
+    "rose 25%", "rose+gold 25%", "azure+rose 25%", "azure+gold 25%",
+    "upright 100%",
+    "rays 100%",
+    "rose+gold 50%", "azure+gold 50%",
+    "upright 100%",
+  ]
+
+  expect tab.texts(css("dd.wanted")) == ["upright 100%", "upright 100%"]
+}
+
+test "the forecast gives the chance of a nymph that has it all" {
+  // Both hide a moon, so a quarter of their nymphs show one, and they have the rest twice over.
+  tab = open_game(game_with_moon_nymph())
+  expect tab.texts(css(".pairing p")) == ["Each nymph has a 1 in 4 chance of all six traits."]
 }
 
 test "closing the recipe hides every hint" {

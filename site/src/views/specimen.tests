@@ -1,30 +1,32 @@
-import test_tabs { BrowserTab, css, open_tab, role, wait }
+import test_tabs { BrowserTab, role, wait }
+import ../rules/game { Game }
+import ../steps { open_game }
 
 with test_tabs
 
 fn shows(tab: BrowserTab, name: Str, pose: Str) -> Bool {
-  tab.count(css(`.specimen canvas[aria-label^="` + "{name}, with wings {pose}" + `"]`)) == 1
+  tab.is_visible(role(:img, "{name}, with wings {pose}"))
 }
 
 test "the page opens with one damselfly spread, while the other folds its wings" {
-  tab = open_tab("/")
+  tab = open_game(Game())
   expect shows(tab, "Selene", "spread") and shows(tab, "Marigold", "spread")
   wait(4s)
   expect shows(tab, "Selene", "spread") and shows(tab, "Marigold", "folded")
 }
 
 test "a fold can be turned back halfway" {
-  tab = open_tab("/")
+  tab = open_game(Game())
   tab.click("Fold Selene's wings")
   wait(1s)
   expect shows(tab, "Selene", "partly folded")
   tab.click("Spread Selene's wings")
-  wait(1200ms)
+  wait(1500ms)
   expect shows(tab, "Selene", "spread")
 }
 
 test "the slider takes over from a fold that's under way, and holds the wings" {
-  tab = open_tab("/")
+  tab = open_game(Game())
   wait(1500ms)
   tab.type("How far Marigold's wings are folded", "70")
   wait(3s)
@@ -35,7 +37,7 @@ test "the slider takes over from a fold that's under way, and holds the wings" {
 }
 
 test "wings fold at once for someone who asks for less motion" {
-  tab = open_tab("/")
+  tab = open_game(Game())
   tab.set_reduced_motion(true)
   tab.click("Fold Selene's wings")
   wait(50ms)

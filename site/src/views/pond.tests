@@ -1,0 +1,97 @@
+import test_tabs { BrowserTab, css, open_tab, role, wait }
+import ../rules/breeding { is_child_of }
+import ../rules/pigment { Diet }
+import ../rules/samples { game_with_moon_nymph }
+import ../rules/wild { founders }
+import ../steps { genes_in, on_table, open_game, saved_game }
+
+with test_tabs
+
+const algae = "Feed blue algae, for azure"
+const pollen = "Feed pollen, for gold"
+
+fn at_pond() -> BrowserTab {
+  tab = open_game(game_with_moon_nymph())
+  tab.click("Pond")
+  tab
+}
+
+test "an empty pond says what to do" {
+  tab = open_tab("/")
+  tab.click("Pond")
+  expect tab.is_visible("The pond is still")
+  tab.click("Go to the light table")
+  expect tab.is_visible("Pair these two")
+}
+
+test "pairing fills the pond with eight varied young of the two on the table" {
+  tab = open_tab("/")
+  tab.click("Choose Ember")
+  tab.click("Pair these two")
+  expect tab.is_visible("The young of Ember and Marigold") and tab.count(css(".clutch li")) == 8
+  nymphs = (saved_game(tab).pond else panic("no clutch")).nymphs
+  expect nymphs.all(nymph => is_child_of(nymph.genome, founders[2].genome, founders[1].genome))
+  expect Set.of(nymphs.map(nymph => nymph.genome)).size > 1
+}
+
+test "each card shows its own nymph's genes" {
+  tab = at_pond()
+  expect genes_in(tab, ".clutch li:nth-child(1)")[0].starts_with("Front pattern: moon, twice.")
+  expect genes_in(tab, ".clutch li:nth-child(2)")[0] == "Front pattern: orb, twice."
+}
+
+test "meals deepen the swatches, until the nymph is full" {
+  tab = at_pond()
+  expect tab.texts(css(".swatch")) == ["Front: blue", "Back: yellow", "Overlap: green"]
+  expect tab.is_disabled("Feed bloodworm, for rose")
+  for food in [algae, pollen, pollen, pollen] { tab.click(food) }
+  expect tab.texts(css(".food small")) == ["1 eaten", "has no rose", "3 eaten"]
+  expect tab.texts(css(".swatch")) == ["Front: blue", "Back: amber", "Overlap: green"]
+  expect tab.is_visible("It has room for 1 more meal.")
+  tab.click(algae)
+  expect tab.is_visible("It's full.") and tab.is_disabled(algae) and tab.is_disabled(pollen)
+}
+
+test "a meal goes to the nymph that's being watched, and stays with it" {
+  tab = at_pond()
+  tab.click(css(".clutch li:nth-child(2) button"))
+  tab.click(pollen)
+  tab.click(css(".clutch li:nth-child(1) button"))
+  expect tab.is_visible("It has room for 5 more meals.")
+  expect saved_game(tab).swimming(1)?.diet == Diet { gold: 1 }
+}
+
+test "a double click raises one adult, who folds its wings and joins the light table" {
+  tab = at_pond()
+  tab.click(pollen)
+  tab.double_click("Let it emerge")
+  expect tab.is_visible("Saffron has emerged") and tab.is_visible("Generation 2, raised on 1 gold.")
+  wait(4s)
+  expect tab.is_visible(role(:img, "Saffron, with wings folded"))
+  tab.click("Go to the light table")
+  expect on_table(tab) == ["Saffron", "Wren"] and saved_game(tab).book.size == 6
+  expect tab.is_visible("Generation 2, of Opal and Wren")
+}
+
+test "a new clutch doesn't displace a fed nymph without asking" {
+  tab = at_pond()
+  tab.click(pollen)
+  tab.click("Light table")
+  tab.click("Pair these two")
+  tab.click("Cancel")
+  expect saved_game(tab).has_fed_nymph()
+  tab.click("Pair these two")
+  tab.click("Pair anyway")
+  expect tab.is_visible("It has room for 5 more meals.") and tab.count(css(".clutch li")) == 8
+}
+
+test "two tabs raise one nymph together, and it emerges only once" {
+  first = at_pond()
+  second = open_tab("/")
+  second.click("Pond")
+  first.click(pollen)
+  second.click(algae)
+  expect first.texts(css(".food small")) == ["1 eaten", "has no rose", "1 eaten"]
+  first.click("Let it emerge")
+  expect second.is_visible("Saffron has emerged") and not second.is_visible("Let it emerge")
+}
