@@ -5,6 +5,7 @@ import ./studio { Room }
 import ./views/collector { Collector }
 import ./views/light_table { LightTable }
 import ./views/pond { Pond }
+import ./views/visit { Visit }
 
 view Page() {
   <div class="studio">
@@ -29,6 +30,7 @@ view Page() {
         }
       </tabs.Panel>
     </main>
+    if studio.showing is some(showing) { <Visit showing={showing}/> }
     <dialog.ConfirmDialog/>
     <tooltips.Tooltips/>
   </div>

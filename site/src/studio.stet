@@ -3,7 +3,7 @@ import storage
 import widgets/dialog
 import ./rules/breeding { toss_coins }
 import ./rules/commissions { commission }
-import ./rules/damselfly { Id }
+import ./rules/damselfly { Damselfly, Id }
 import ./rules/game { Game, clutch_size }
 import ./rules/genes { Genome }
 import ./rules/pigment { Pigment }
@@ -17,6 +17,11 @@ pub var room = Room.light_table
 
 // The place in the clutch of the nymph that's being looked at.
 pub var watched: Size = 0
+
+// A damselfly that's being shown, and the number of the collector who's looking at it.
+pub data Showing { fly: Damselfly, collector: Size }
+
+pub var showing: Showing? = none
 
 live saved = storage.slot("game", Game())
 
@@ -64,3 +69,11 @@ pub fn emerge() {
   _ = @saved.change(it => it.emerge(place))
   Window.focus("care")
 }
+
+// The game moves on at once if it's accepted, so a reload during the verdict loses nothing.
+pub fn show(id: Id) {
+  @showing = Showing { fly: @game.book.get(id) else return, collector: @game.gallery.size }
+  if @saved.change(it => it.show(id)) { @room = :light_table }
+}
+
+pub fn end_showing() { @showing = none }

@@ -1,5 +1,7 @@
 // Whole drawings, each of which fills a canvas.
 import browser
+import ../rules/critique { Critique }
+import ./marks { paint_misses, paint_pins }
 import ../rules/wings { Wings }
 import ./body { Livery, paint_body }
 import ./glass { paint_panes, pose }
@@ -15,9 +17,13 @@ pub fn paint_specimen(canvas: HTMLCanvasElement, wings: Wings, livery: Livery, f
   paint_body(pen, livery)
 }
 
-// Only the folded wings.
-pub fn paint_portrait(canvas: HTMLCanvasElement, wings: Wings) {
+// Only the folded wings, with a collector's marks if there are any.
+pub fn paint_portrait(canvas: HTMLCanvasElement, wings: Wings, marks: Critique?) {
   pen = fresh_pen(canvas) else return
   look_at(pen, -68.0, 132.0)
   paint_panes(pen, pose(wings, 1.0))
+  if marks is some(critique) {
+    paint_misses(pen, critique.verdict.misses)
+    paint_pins(pen, critique.remarks)
+  }
 }

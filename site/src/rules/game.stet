@@ -4,7 +4,7 @@ import ./breeding { Luck, cross, is_child_of }
 import ./commissions { commission }
 import ./damselfly { Damselfly, Id, Parents }
 import ./genes { Genome }
-import ./judge { Verdict, judge }
+import ./judge { judge }
 import ./light_table { Table }
 import ./names { name_for }
 import ./picture { fold }
@@ -144,11 +144,6 @@ pub fn Game.call_back(edit self, id: Id) {
 
 pub fn Game.open_recipe(edit self, is_open: Bool) { @is_recipe_open = is_open }
 
-// What the collector with this number thinks of a damselfly.
-pub fn verdict_on(fly: Damselfly, collector: Size) -> Verdict {
-  judge(fold(fly.wings()), commission(collector).emblem.picture())
-}
-
 // Shows a damselfly to the collector who's waiting. If it's accepted, its portrait goes in the
 // gallery, and the next collector arrives.
 pub fn Game.show(edit self, id: Id) -> Bool {
@@ -158,9 +153,9 @@ pub fn Game.show(edit self, id: Id) -> Bool {
       and judge(fold(grow(old @book[id].genome, old @book[id].diet)), emblem).is_accepted())
   claim if result { @gallery == old @gallery + [id] } else { identical(self, old self) }
 
-  if not is_at_home(id, @book) or not verdict_on(@book[id], @gallery.size).is_accepted() {
-    return false
-  }
+  if not is_at_home(id, @book) { return false }
+  wanted = commission(@gallery.size).emblem.picture()
+  if not judge(fold(@book[id].wings()), wanted).is_accepted() { return false }
 
   @gallery.push(id)
   @is_recipe_open = false

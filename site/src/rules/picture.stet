@@ -11,7 +11,7 @@ pub const spots: List<Point> = lay_out_spots()
 
 fn lay_out_spots() -> List<Point> {
   var found = List<Point>()
-  for row in 12..64 {
+  for row in 2..64 {
     for column in -22..22 {
       stagger = if row % 2 == 0 { 0.25 } else { 0.75 }
       spot = point(F64(column) + stagger, F64(row) * -0.866).scaled(spot_spacing)

@@ -2,20 +2,19 @@
 import ./color_names { name_of }
 import ./cut { heart_of_wing }
 import ./judge { Verdict }
-import ./light { Light }
 import ./picture { Picture, spots }
-import ./pigment { Pigment }
-import ./shape { Point, point }
+import ./shape { Point }
+import ./unmixing { Advice, advise }
 
 const most_remarks = 3
 
-// A fault that takes up less than this share of the misses isn't worth a remark of its own.
-const least_percent = 4
+// A fault that's this many times smaller than the largest isn't worth a remark.
+const negligible = 15
 
 // The collector points at `spot` while saying `words`.
 pub data Remark { spot: Point, words: Text }
 
-type Fault = out_of_line | too_much(Pigment) | too_little(Pigment)
+type Fault = out_of_line | off_color(Advice)
 
 data Miss { spot: Point, fault: Fault, seen: Text, wanted: Text }
 
@@ -28,7 +27,8 @@ pub fn remarks(shown: Picture, emblem: Picture, verdict: Verdict) -> List<Remark
     by_fault.get_or_insert(miss.fault, []).push(miss)
   }
 
-  var groups = by_fault.values().filter(it => 100 * it.size >= least_percent * verdict.misses.size)
+  largest = by_fault.values().map(group => group.size).max() else return []
+  var groups = by_fault.values().filter(group => negligible * group.size >= largest)
   groups.sort_by(group => (group[0].fault != :out_of_line, -group.size))
   groups.truncate(most_remarks)
   groups.map(group => remark_on(typical(group)))
@@ -39,36 +39,10 @@ fn describe(shown: Picture, emblem: Picture, i: Size) -> Miss {
   is_in_line = shown.is_glazed[i] == emblem.is_glazed[i]
   Miss {
     spot: spots[i],
-    fault: if is_in_line { color_fault(seen, wanted) } else { :out_of_line },
+    fault: if is_in_line { :off_color(advise(seen, wanted)) } else { :out_of_line },
     seen: if shown.is_glazed[i] { name_of(seen) } else { "empty air" },
     wanted: if emblem.is_glazed[i] { name_of(wanted) } else { "empty air" },
   }
-}
-
-// Each pigment mostly takes away one primary color. Glass takes a share of the light and not an
-// amount, so the pigment to blame is the one whose primary is off by the greatest ratio.
-fn color_fault(seen: Light, wanted: Light) -> Fault {
-  blamed = Pigment.all.max_by(pigment => ratio(primary(seen, pigment), primary(wanted, pigment)))
-    else panic("there are no pigments")
-  if primary(seen, blamed) < primary(wanted, blamed) {
-    :too_much(blamed)
-  } else {
-    :too_little(blamed)
-  }
-}
-
-fn primary(light: Light, pigment: Pigment) -> Int {
-  match pigment {
-    :azure => light.red
-    :rose => light.green
-    :gold => light.blue
-  }
-}
-
-// The larger level as a percentage of the smaller. The margin keeps black from dividing by zero.
-fn ratio(a: Int, b: Int) -> Int {
-  margin = 8
-  100 * (max(a, b) + margin) / (min(a, b) + margin)
 }
 
 // Of the misses that have the group's commonest colors, this finds the one that's most surrounded.
@@ -92,8 +66,7 @@ fn remark_on(miss: Miss) -> Remark {
 
   advice = match miss.fault {
     :out_of_line => "The wings rest at the wrong angle."
-    :too_much(pigment) => "There's too much {pigment.name} there."
-    :too_little(pigment) => "It needs more {pigment.name} there."
+    :off_color(change) => "It needs {change.in_words()}."
   }
 
   Remark { spot: miss.spot, words: "{place_of(miss.spot)}, {complaint}. {advice}" }

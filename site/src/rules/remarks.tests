@@ -12,13 +12,13 @@ expect said_about(picture_of(on_amber(:moon))) == []
 
 test "an orb has green in the moon's hollow, and lacks the moon's outer rim" {
   [hollow, rim] = said_about(picture_of(on_amber(:orb))) else panic("there should be two remarks")
-  expect hollow == "In the middle, I see green where I want amber. There's too much azure there."
-  expect rim == "Low down, I see amber where I want green. It needs more azure there."
+  expect hollow == "In the middle, I see green where I want amber. It needs less azure."
+  expect rim == "Low down, I see amber where I want green. It needs more azure."
 }
 
 test "a hungry nymph is told which pigment it lacks" {
   said = said_about(picture_of(on_amber(:moon), diet: Diet { azure: 2 }))
-  expect said.size == 1 and said[0].ends_with("It needs more gold there.")
+  expect said.size == 1 and said[0].ends_with("It needs more gold.")
 }
 
 test "a wrong lean is the first thing that's mentioned" {

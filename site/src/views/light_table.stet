@@ -5,6 +5,7 @@ import ./gene_card { GeneCard }
 import ./pairing { Odds, Pairing }
 import ./perches { Perches }
 import ./specimen { Specimen }
+import ./visit { ShowButton }
 
 pub view LightTable() {
   live pair = studio.game.light_table
@@ -19,21 +20,22 @@ pub view LightTable() {
     <Specimen key={@pair.right} fly={@right}/>
   </div>
   <div class="bench">
-    <Label fly={@left}/>
+    <Label id={@pair.left} fly={@left}/>
     <Pairing mother={@left} father={@right}/>
-    <Label fly={@right}/>
+    <Label id={@pair.right} fly={@right}/>
   </div>
   <Perches/>
   <Odds mother={@left} father={@right}/>
 }
 
-view Label(fly: Damselfly) {
+view Label(id: Id, fly: Damselfly) {
   <article class="label" aria-label={fly.name}>
     <header>
       <hgroup>
         <h2>{fly.name}</h2>
         <p>{lineage(fly, studio.game.book)}</p>
       </hgroup>
+      <ShowButton id={id} fly={fly} class="small"/>
     </header>
     <GeneCard genome={fly.genome} recipe={studio.recipe}/>
   </article>

@@ -15,6 +15,7 @@
 .care > small, .appetite { text-align: center }
 small { color: var(--muted-foreground); font-size: 0.72rem }
 
+.onward { display: grid; grid-auto-flow: column; gap: 0.5rem }
 .next { min-height: 6.5rem }
 
 .foods { display: grid; grid-template-columns: repeat(3, 1fr); gap: 0.4rem }

@@ -10,6 +10,7 @@ import ../studio
 import ./gene_card { Drop, GeneCard, Pips }
 import ./specimen { Specimen }
 import ./swimmer { Swimmer }
+import ./visit { ShowButton }
 
 pub view Pond() {
   if studio.game.pond is some(clutch) {
@@ -96,7 +97,10 @@ view Emerged(id: Id) {
       <p>"{fly.rank()}, raised on {fly.diet.in_words()}."</p>
     </hgroup>
     <GeneCard genome={fly.genome} recipe={studio.recipe}/>
-    <button on.click={studio.enter(:light_table)}>"Go to the light table"</button>
+    <div class="onward">
+      if not fly.is_released { <ShowButton id={id} fly={fly}/> }
+      <button on.click={studio.enter(:light_table)}>"Go to the light table"</button>
+    </div>
 
     // Words go where "Let it emerge" was, so that a double click on that does nothing more.
     <p class="next muted">

@@ -1,0 +1,119 @@
+// A collector looks at a damselfly, and either points out where it misses or is delighted.
+import widgets/dialog
+import ../rules/collectors { Commission, regulars }
+import ../rules/commissions { commission }
+import ../rules/critique { Critique, critique }
+import ../rules/damselfly { Damselfly, Id }
+import ../studio { Showing }
+import ./portrait { Portrait }
+
+pub view ShowButton(id: Id, fly: Damselfly, ...button) {
+  <button aria-label="Show {fly.name} to the collector" on.click={studio.show(id)} ...>
+    "Show the collector"
+  </button>
+}
+
+pub view Visit(showing: Showing) {
+  live request = commission(showing.collector)
+  live opinion = critique(showing.fly, @request)
+
+  <dialog.AlertDialog
+    class="visit"
+    aria-label="The collector's verdict"
+    on.close={studio.end_showing()}
+  >
+    if @opinion.verdict.is_accepted() {
+      <Delight fly={showing.fly} request={@request} number={showing.collector}/>
+    } else {
+      <Refusal fly={showing.fly} request={@request} opinion={@opinion}/>
+    }
+  </dialog.AlertDialog>
+}
+
+view Refusal(fly: Damselfly, request: Commission, opinion: Critique) {
+  var shows_marks = true
+
+  <div class="verdict">
+    <div class="side-by-side">
+      <figure>
+        <div class="niche">
+          <Portrait
+            genome={request.emblem.genome}
+            diet={request.emblem.diet}
+            label="What's wanted"
+            height={640}
+          />
+        </div>
+        <figcaption>"The emblem"</figcaption>
+      </figure>
+      <figure>
+        <div class="niche">
+          <Portrait
+            genome={fly.genome}
+            diet={fly.diet}
+            label="What's shown"
+            height={640}
+            marks={if @shows_marks { copy opinion } else { none }}
+          />
+        </div>
+        <figcaption>{fly.name}</figcaption>
+      </figure>
+    </div>
+    <div class="words">
+      <p class="eyebrow">{request.collector}</p>
+      <h2>{reaction(opinion.verdict.likeness)}</h2>
+      <p class="likeness">
+        <meter min="0" max="100" value={opinion.verdict.likeness} aria-label="Likeness"></meter>
+        "{opinion.verdict.likeness}% like the emblem"
+      </p>
+      <ol>
+        for i, remark in opinion.remarks key i { <li>{remark.words}</li> }
+      </ol>
+      <label>
+        <input type="checkbox" role="switch" checked={edit @shows_marks}/>
+        "Dot the places that miss"
+      </label>
+      <button class="primary" autofocus on.click={studio.end_showing()}>"Keep breeding"</button>
+    </div>
+  </div>
+}
+
+table reaction(likeness: Int) -> Str {
+  0..=49  => "“Lovely, but it isn't my emblem.”"
+  50..=79 => "“I can see something of it.”"
+  else    => "“Oh, that's close.”"
+}
+
+view Delight(fly: Damselfly, request: Commission, number: Size) {
+  live next = commission(number + 1)
+
+  <div class="verdict">
+    <div class="niche triumph">
+      <Portrait genome={fly.genome} diet={fly.diet} label="What's shown" height={800}/>
+    </div>
+    <div class="words">
+      <p class="eyebrow">{request.collector}</p>
+      <h2>"“{request.thanks}”"</h2>
+      <p>"{fly.name} stays with you, and a portrait goes up in your gallery."</p>
+      if number + 1 == regulars.size {
+        <p>
+          "That's every collector in town. From now on, travelers will come with emblems of their own."
+        </p>
+      }
+      if @next.gift is some(gift) {
+        <div class="gift panel">
+          <Portrait
+            genome={gift.genome}
+            diet={gift.diet}
+            label="{gift.name}'s picture"
+            height={200}
+          />
+          <p>"The next collector has brought you a wild damselfly, {gift.name}."</p>
+        </div>
+      }
+      <button class="primary" autofocus on.click={studio.end_showing()}>
+        "Meet the next collector"
+      </button>
+    </div>
+  </div>
+}

@@ -1,0 +1,83 @@
+import test_tabs { BrowserTab, css, role }
+import ../rules/game { Game }
+import ../rules/samples { feed_for_amber, game_with_moon_nymph }
+import ../steps { on_table, open_game, saved_game }
+
+with test_tabs
+
+// Whether there's a white speck near a place on the wing, in the picture that's being judged.
+fn is_dotted(tab: BrowserTab, x: F64, y: F64) -> Bool {
+  picture = role(:img, "What's shown")
+  box = tab.bounding_box(picture)
+  zoom = box.width / 105.6
+  for step in 0..16 {
+    (across, down) = (x + 0.6 * F64(step % 4), y + 0.6 * F64(step / 4))
+    color = tab.color_at(
+      picture,
+      box.width / 2.0 + across * zoom,
+      box.height / 2.0 + (down + 68.0) * zoom,
+    )
+    if color.b > 150 { return true }
+  }
+
+  false
+}
+
+test "the collector refuses an orb, says why, and dots just the places that miss" {
+  tab = open_game(Game())
+  tab.click("Show Marigold to the collector")
+
+  // The two figures differ over about 900 of a wing's 4,900 square units.
+  expect tab.texts(css(".likeness")) == ["82% like the emblem"]
+  expect tab.texts(css(".visit li")) == [
+    "In the middle, I see green where I want amber. It needs less azure.",
+    "Low down, I see amber where I want green. It needs more azure.",
+  ]
+
+  // The first place is in the moon's hollow, the second is green in both, and the third amber.
+  expect [(10.0, -90.0), (-14.0, -86.0), (0.0, -50.0)].map(((x, y)) => is_dotted(tab, x, y))
+    == [true, false, false]
+  tab.click("Dot the places that miss")
+  expect not is_dotted(tab, 10.0, -90.0)
+  tab.click("Keep breeding")
+  expect tab.is_visible("Request 1 of 8") and not tab.is_visible(role(:dialog))
+}
+
+fn winner_in_pond() -> BrowserTab {
+  var game = game_with_moon_nymph()
+  feed_for_amber(edit game, 0)
+  tab = open_game(game)
+  tab.click("Pond")
+  tab.click("Let it emerge")
+  tab
+}
+
+test "the right picture delights the collector, and the next one arrives with a gift" {
+  tab = winner_in_pond()
+  tab.double_click("Show Saffron to the collector")
+  expect tab.is_visible("“That's my moon! I'll be late lighting the whole street.”")
+  expect tab.is_visible("The next collector has brought you a wild damselfly, Marina.")
+  tab.click("Meet the next collector")
+  expect tab.is_visible("Request 2 of 8") and tab.is_visible("A red sun on a blue sea")
+  expect on_table(tab) == ["Saffron", "Marina"] and not tab.is_checked("Show the recipe")
+}
+
+test "a reload during the verdict keeps the success, and it can't be claimed twice" {
+  tab = winner_in_pond()
+  tab.click("Show Saffron to the collector")
+  tab.reload()
+  tab.click("Show Saffron to the collector")
+  expect tab.is_visible("Keep breeding") and saved_game(tab).gallery == [5]
+}
+
+test "the right genes are refused if the nymph went hungry" {
+  tab = open_game(game_with_moon_nymph())
+  tab.click("Pond")
+  tab.click("Let it emerge")
+  tab.click("Show Saffron to the collector")
+  expect tab.texts(css(".visit li")).map(words => words.cut_text(". ").1 else "")
+    == ["It needs more gold.", "It needs more azure and gold."]
+
+  tab.press("escape")
+  expect tab.is_visible("Request 1 of 8")
+}
