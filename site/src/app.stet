@@ -1,8 +1,10 @@
 import widgets/dialog
 import widgets/tabs
+import widgets/toasts
 import widgets/tooltips
 import ./studio { Room }
 import ./views/collector { Collector }
+import ./views/gallery { Gallery }
 import ./views/light_table { LightTable }
 import ./views/pond { Pond }
 import ./views/visit { Visit }
@@ -27,11 +29,13 @@ view Page() {
         match studio.room {
           :light_table => <LightTable/>
           :pond => <Pond/>
+          :gallery => <Gallery/>
         }
       </tabs.Panel>
     </main>
     if studio.showing is some(showing) { <Visit showing={showing}/> }
     <dialog.ConfirmDialog/>
+    <toasts.ToastList/>
     <tooltips.Tooltips/>
   </div>
 }

@@ -11,6 +11,7 @@ import ./rules/pigment { Pigment }
 pub table Room | label: Str {
   light_table  | "Light table"
   pond         | "Pond"
+  gallery      | "Gallery"
 }
 
 pub var room = Room.light_table
@@ -77,3 +78,18 @@ pub fn show(id: Id) {
 }
 
 pub fn end_showing() { @showing = none }
+
+pub action start_over() {
+  skip if running
+
+  detail = "Your gallery and every damselfly that you've bred will be gone for good."
+  if await dialog.confirm(
+    "Start over?",
+    detail: detail,
+    accept: "Let them all go",
+    is_destructive: true,
+  ) {
+    @saved.set(Game())
+    @room = :light_table
+  }
+}

@@ -38,3 +38,10 @@ pub fn game_with_moon_nymph() -> Game {
 pub fn feed_for_amber(edit game: Game, place: Size) {
   for meal in [Pigment.azure, :azure, :gold, :gold, :gold] { expect game.feed(place, meal) }
 }
+
+pub fn game_with_one_emblem() -> Game {
+  var game = game_with_moon_nymph()
+  feed_for_amber(edit game, 0)
+  expect game.emerge(0) == 5 and game.show(5)
+  game
+}

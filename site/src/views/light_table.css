@@ -1,5 +1,6 @@
 .bench { display: grid; grid-template-columns: 1fr 15rem 1fr; gap: 0.75rem 1.5rem }
 .label { display: grid; align-content: start; gap: 0.4rem; min-width: 0 }
-.label header { display: flex; align-items: center; justify-content: space-between; gap: 0.5rem }
+.label header { display: flex; align-items: center; gap: 0.25rem }
+.label hgroup { flex: 1; min-width: 0 }
 .label h2 { font-size: 1.25rem; line-height: 1.15 }
 .label p { margin: 0; color: var(--muted-foreground); font-size: 0.75rem }

@@ -4,6 +4,7 @@ import ../studio
 import ./gene_card { GeneCard }
 import ./pairing { Odds, Pairing }
 import ./perches { Perches }
+import ./save_button { SaveButton }
 import ./specimen { Specimen }
 import ./visit { ShowButton }
 
@@ -35,6 +36,7 @@ view Label(id: Id, fly: Damselfly) {
         <h2>{fly.name}</h2>
         <p>{lineage(fly, studio.game.book)}</p>
       </hgroup>
+      <SaveButton fly={fly}/>
       <ShowButton id={id} fly={fly} class="small"/>
     </header>
     <GeneCard genome={fly.genome} recipe={studio.recipe}/>
