@@ -1,4 +1,4 @@
-import test_tabs { becomes_true, css }
+import test_tabs { css, wait }
 import ../rules/game { Game }
 import ../rules/samples { game_with_one_emblem }
 import ../steps { on_table, open_game }
@@ -21,8 +21,14 @@ test "a finished emblem lights a window, and its picture can be saved" {
   expect tab.texts(css(".unlit")) == ["2", "3", "4", "5", "6", "7", "8"]
   tab.click("Save a picture of Saffron")
 
-  // The browser encodes the picture in real time, while the test's clock races ahead.
-  expect becomes_true(2h, () => not tab.downloads().is_empty())
+  // The browser encodes the picture in real time, between real frames, and the test's clock doesn't
+  // wait for that. Taking a screenshot does make a real frame.
+  for _ in 0..200 {
+    if not tab.downloads().is_empty() { break }
+    tab.screenshot("saving")
+    wait(200ms)
+  }
+
   saved = tab.downloads()[0]
   expect saved.name == "Saffron.png" and saved.body[1..].starts_with("PNG")
 }
