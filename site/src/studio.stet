@@ -1,6 +1,7 @@
 // The page's state: the saved game, and where the player is in it.
 import storage
 import widgets/dialog
+import widgets/toasts
 import ./rules/breeding { toss_coins }
 import ./rules/commissions { commission }
 import ./rules/damselfly { Damselfly, Id }
@@ -33,6 +34,16 @@ pub live request = commission(@game.gallery.size)
 pub live recipe: Genome? = if @game.is_recipe_open { @request.emblem.genome } else { none }
 
 pub fn choose(id: Id) { @saved.change(it => it.choose(id)) }
+
+pub action release(id: Id) {
+  overlap if running
+
+  name = (@game.book.get(id) else return).name
+  @saved.change(it => it.release(id))
+  if await toasts.show_with_button("{name} flew off over the reeds.", "Call back") {
+    @saved.change(it => it.call_back(id))
+  }
+}
 
 pub fn open_recipe(is_open: Bool) { @saved.change(it => it.open_recipe(is_open)) }
 
@@ -89,6 +100,7 @@ pub action start_over() {
     accept: "Let them all go",
     is_destructive: true,
   ) {
+    release.stop()
     @saved.set(Game())
     @room = :light_table
   }
