@@ -46,12 +46,15 @@ p { margin: 0 }
   font-size: 1.65rem;
 }
 
+.masthead > button { margin-inline-start: auto }
+
 main { grid-area: room }
+.advice { margin-bottom: 0.7rem; padding-inline-start: 0.7rem; border-inline-start: 3px solid var(--gold); color: #ffe9bd }
 .room { display: grid; grid-template-columns: minmax(0, 1fr); gap: 1rem; margin: 0; padding: 0 }
 .collector { grid-area: collector; position: sticky; top: 0.75rem }
 
 .panel { border: 1px solid var(--border); border-radius: 16px; background: var(--card) }
-.heading { display: flex; flex-wrap: wrap; align-items: baseline; gap: 0 0.75rem }
+.heading { display: flex; flex-wrap: wrap; align-items: baseline; gap: 0.25rem 0.75rem }
 .heading h2 { margin: 0; font-size: 1.15rem }
 .eyebrow { color: var(--primary-text); font-size: 0.72rem; letter-spacing: 0.12em; text-transform: uppercase }
 
@@ -64,7 +67,7 @@ main { grid-area: room }
 .lamp {
   display: grid;
   grid-auto-flow: column;
-  grid-auto-columns: 1fr;
+  grid-auto-columns: minmax(0, 1fr);
   margin: 5px;
   padding: 0.25rem 0.5rem 0.6rem;
   border-radius: 16px;

@@ -1,15 +1,21 @@
+// A game about breeding damselflies whose glass wings fold into a picture.
+import icons { Icon }
 import widgets/dialog
 import widgets/tabs
 import widgets/toasts
 import widgets/tooltips
+import ./rules/coaching { next_step }
 import ./studio { Room }
 import ./views/collector { Collector }
+import ./views/field_guide { FieldGuide }
 import ./views/gallery { Gallery }
 import ./views/light_table { LightTable }
 import ./views/pond { Pond }
 import ./views/visit { Visit }
 
 view Page() {
+  var is_guide_open = false
+
   <div class="studio">
     <header class="masthead">
       <h1>"Stained Glass Damselflies"</h1>
@@ -22,9 +28,13 @@ view Page() {
       >
         view label(room) { {room.label} }
       </tabs.Tabs>
+      <button class="ghost" aria-label="Field guide" on.click={@is_guide_open = true}>
+        <Icon name={icons.book_open}/><span class="wide-only">"Field guide"</span>
+      </button>
     </header>
     <Collector/>
     <main>
+      if next_step(studio.game) is some(step) { <p class="advice" role="status">{step}</p> }
       <tabs.Panel id="rooms" class="room">
         match studio.room {
           :light_table => <LightTable/>
@@ -34,6 +44,7 @@ view Page() {
       </tabs.Panel>
     </main>
     if studio.showing is some(showing) { <Visit showing={showing}/> }
+    if @is_guide_open { <FieldGuide on.close={@is_guide_open = false}/> }
     <dialog.ConfirmDialog/>
     <toasts.ToastList/>
     <tooltips.Tooltips/>

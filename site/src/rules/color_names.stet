@@ -29,8 +29,8 @@ table name_of_hue(degrees: Int, is_dark: Bool, is_pale: Bool) -> Str {
   225..=295 | _    | _    => "violet"
   _         | true | _    => "wine"
   _         | _    | true => "pink"
-  296..=328 | _    | _    => "pink"
-  329..=350 | _    | _    => "crimson"
+  296..=333 | _    | _    => "pink"
+  334..=350 | _    | _    => "crimson"
   _         | _    | _    => "red"
 }
 

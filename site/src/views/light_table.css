@@ -4,3 +4,12 @@
 .label hgroup { flex: 1; min-width: 0 }
 .label h2 { font-size: 1.25rem; line-height: 1.15 }
 .label p { margin: 0; color: var(--muted-foreground); font-size: 0.75rem }
+
+@media (max-width: 1200px) {
+  .bench { grid-template-columns: 1fr 1fr }
+  .bench :global(.pairing) { grid-column: 1 / -1; order: 1 }
+}
+
+@media (max-width: 600px) {
+  .bench { grid-template-columns: minmax(0, 1fr) }
+}

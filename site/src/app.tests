@@ -1,0 +1,74 @@
+import test_tabs { BrowserTab, css, open_blank_tab, role, wait }
+import ./rules/game { Game }
+import ./rules/samples { game_with_one_emblem }
+import ./steps { on_table, open_game }
+
+with test_tabs
+
+// Takes the step that the advice names, as a newcomer would.
+fn follow(tab: BrowserTab, advice: Str) {
+  if advice.starts_with("Nymph") {
+    tab.click(css(".clutch li:nth-child({advice[6..7]}) button"))
+    for _ in 0..2 { tab.click("Feed blue algae, for azure") }
+    for _ in 0..3 { tab.click("Feed pollen, for gold") }
+    tab.click("Let it emerge")
+  } else if advice.starts_with("No nymph") {
+    tab.click(css(".clutch li:nth-child({most_promising(tab)}) button"))
+    tab.click("Let it emerge")
+  } else if advice.contains("Show the collector") {
+    tab.click(css(".onward button", text: "Show the collector"))
+  } else {
+    tab.click("Light table")
+    tab.click("Pair these two")
+  }
+}
+
+// The number of the swimming nymph that has the most marks.
+fn most_promising(tab: BrowserTab) -> Int {
+  swimming =
+    tab.texts(css(".clutch .title b")).filter_map(name => name.strip_prefix("Nymph ")?.to_int())
+  swimming.max_by(number => {
+    pips = ".clutch li:nth-child({number}) .pips"
+    (tab.count(css("{pips} .shown, {pips} .carried")), tab.count(css("{pips} .shown")))
+  }) else panic("they've all emerged")
+}
+
+test "a newcomer who does what the page says wins the first emblem" {
+  set_time_limit(120s)
+  tab = open_game(Game())
+  for _ in 0..25 { follow(tab, tab.texts(css(".advice")).first() else break) }
+  tab.click("Meet the next collector")
+  expect tab.is_visible("Request 2 of 8")
+}
+
+test "the field guide lists the patterns by dominance, and what the tints mix to" {
+  tab = open_game(Game())
+  tab.click("Field guide")
+  expect tab.texts(css(".patterns li")).join(" ")
+    == "Orb Moon Heart Star Sail Tulip Swift Rays Wash Tide Halo Night"
+  expect tab.texts(css(".tints .name")) == ["blue", "violet", "green", "pink", "red", "amber"]
+  tab.press("escape")
+  expect not tab.is_visible(role(:dialog))
+}
+
+test "a damaged save gives a new game" {
+  tab = open_blank_tab()
+  tab.store(:local, "game", `{"book": [], "light_table": {"left": 0, "right": 1, "older": "left"}}`)
+  tab.visit("/")
+  expect on_table(tab) == ["Selene", "Marigold"]
+}
+
+test "every room fits a phone" {
+  tab = open_game(game_with_one_emblem())
+  tab.resize(360, 740)
+  tab.click("Show the recipe")
+  for room in ["Light table", "Pond", "Gallery"] {
+    tab.click(room)
+    expect not tab.overflows_horizontally(css("html"))
+  }
+}
+
+test "random clicks break nothing" {
+  set_time_limit(180s)
+  open_game(game_with_one_emblem()).run_random_steps(60)
+}

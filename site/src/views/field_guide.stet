@@ -1,0 +1,84 @@
+// How to play, with every pattern and tint on show.
+import widgets/dialog
+import ../rules/color_names { name_of }
+import ../rules/genes { Genome, both, gene, wing_genes }
+import ../rules/pattern { Pattern }
+import ../rules/pigment { Diet, Pigment, appetite }
+import ../rules/wings { tint_of }
+import ./gene_card { Drop }
+import ./portrait { Portrait }
+
+const sample_diet = Diet { azure: 1, rose: 2, gold: 2 }
+
+pub view FieldGuide(on.close) {
+  <dialog.Dialog class="guide" aria-label="Field guide" on.close={on.close()}>
+    <header>
+      <h2>"Field guide"</h2>
+      <button class="small" on.click={on.close()}>"Close"</button>
+    </header>
+    <p>
+      "Pair two damselflies, feed the nymphs that you like, and let them emerge. "
+      "The collector judges only the picture that the four folded wings make together."
+    </p>
+    <p>
+      "The front wings and the back wings each have three genes: a pattern, a tint and a lean. "
+      "A nymph gets one copy of every gene from each parent, chosen by chance."
+    </p>
+    <h3>"Patterns hide each other"</h3>
+    <p>
+      "Of two different copies, the one that comes first here shows. The other can still be passed on."
+    </p>
+    <Patterns are_figures={true}/>
+    <Patterns are_figures={false}/>
+    <h3>"Tints mix"</h3>
+    <p>"Both copies show. Glass can only take light away, so it darkens wherever tints overlap."</p>
+    <ul class="tints">
+      for first in Pigment.all {
+        for second in Pigment.all {
+          if Int(first) <= Int(second) { <Tint first={first} second={second}/> }
+        }
+      }
+    </ul>
+    <h3>"Leans add up"</h3>
+    <p>"Each tilted arrow tips the folded wings a step that way, and opposite arrows cancel."</p>
+    <h3>"Meals aren't inherited"</h3>
+    <p>
+      "A nymph eats up to {appetite} meals, and each deepens one pigment for life. "
+      "Its own young start pale again, so only the one that's for the collector needs feeding."
+    </p>
+  </dialog.Dialog>
+}
+
+view Patterns(are_figures: Bool) {
+  <ul class="patterns" aria-label={if are_figures { "Front patterns" } else { "Back patterns" }}>
+    for pattern in Pattern.all {
+      if pattern.is_figure != are_figures { continue }
+      genes =
+        wing_genes(both(pattern), both(if are_figures { Pigment.rose } else { Pigment.azure }))
+      <li>
+        <Portrait
+          genome={Genome { front: genes, back: genes }}
+          diet={Diet {}}
+          label="The {pattern.name} pattern"
+          height={200}
+        />
+        {pattern.label}
+      </li>
+    }
+  </ul>
+}
+
+view Tint(first: Pigment, second: Pigment) {
+  live color = tint_of(wing_genes(both(:wash), gene(first, second)), sample_diet)
+
+  <li>
+    <span
+      class="chip"
+      style.background-color="rgb({@color.red} {@color.green} {@color.blue})"
+    ></span>
+    <span class="copies" role="img" aria-label="{first.name} and {second.name}">
+      <Drop pigment={first}/><Drop pigment={second}/>
+    </span>
+    <span class="name">{name_of(@color)}</span>
+  </li>
+}
