@@ -25,10 +25,12 @@ fn swing(pane: Pane, spread_angle: F64, progress: F64) -> HeldPane {
 }
 
 // Draws the panes with their hinge at the origin.
-pub fn paint_panes(pen: Pen, panes: [HeldPane]) {
+pub fn paint_panes(pen: Pen, panes: [HeldPane], vein_opacity: F64 = 0.42) {
   for held in panes { turned(pen, held.angle, () => paint_lamplight(pen)) }
   for held in panes { turned(pen, held.angle, () => paint_glass(pen, held.pane)) }
-  for held in panes { turned(pen, held.angle, () => paint_veins(pen)) }
+  for held in panes {
+    turned(pen, held.angle, () => paint_veins(pen, vein_opacity))
+  }
 }
 
 fn turned(pen: Pen, degrees: F64, paint: fn()) {
@@ -58,12 +60,12 @@ fn tint(pen: Pen, area: Outline, glass: Light) {
   fill(pen, glass.css())
 }
 
-fn paint_veins(pen: Pen) {
+fn paint_veins(pen: Pen, opacity: F64) {
   trace_all(pen, cut.shards + cut.beads)
 
   // A faint shadow along each vein makes the glass between them look domed.
   stroke(pen, "rgb(60 30 70 / 0.035)", 2.0)
-  stroke(pen, "rgb(35 28 43 / 0.42)", 0.36)
+  stroke(pen, "rgb(35 28 43 / {opacity})", 0.36)
   trace_outline(pen, cut.outline)
   stroke(pen, lead, 0.8)
 }

@@ -21,7 +21,9 @@ pub fn paint_specimen(canvas: HTMLCanvasElement, wings: Wings, livery: Livery, f
 pub fn paint_portrait(canvas: HTMLCanvasElement, wings: Wings, marks: Critique?) {
   pen = fresh_pen(canvas) else return
   look_at(pen, -68.0, 132.0)
-  paint_panes(pen, pose(wings, 1.0))
+
+  // In a thumbnail, strong veins would crowd out the picture.
+  paint_panes(pen, pose(wings, 1.0), vein_opacity: if canvas.height < 300 { 0.14 } else { 0.36 })
   if marks is some(critique) {
     paint_misses(pen, critique.verdict.misses)
     paint_pins(pen, critique.remarks)
