@@ -89,7 +89,7 @@ main { grid-area: room }
 
 .niche canvas { height: 100%; filter: drop-shadow(0 0 14px rgb(255 225 170 / 0.35)) }
 
-@media (max-width: 1000px) {
+@media (max-width: 1100px) {
   .studio { grid-template: "masthead" auto "collector" auto "room" auto / minmax(0, 1fr); padding: 0.5rem 0.75rem 2rem }
   .collector { position: static }
   .masthead h1 { font-size: 1.4rem }

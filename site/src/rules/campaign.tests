@@ -1,6 +1,5 @@
 // A simple player, who checks that the game can be won, and that it takes neither one step nor
 // ages.
-import random
 import ./breeding { toss_coins }
 import ./collectors { Emblem, regulars }
 import ./commissions { commission }
@@ -47,9 +46,8 @@ fn try_a_clutch(edit game: Game, emblem: Emblem) -> Bool {
   false
 }
 
-// How many clutches it takes to satisfy each collector in turn, giving up at 30.
-fn play(collectors: Size) -> List<Int> {
-  var game = Game()
+// Satisfies this many collectors in turn, and returns how many clutches each took, giving up at 30.
+pub fn play(edit game: Game, collectors: Size) -> List<Int> {
   var needed = List<Int>()
   for number in 0..collectors {
     var clutches = 1
@@ -62,7 +60,8 @@ fn play(collectors: Size) -> List<Int> {
 
 test "every regular and two travelers can be satisfied, in a few clutches each" {
   set_time_limit(120s)
-  needed = play(regulars.size + 2)
+  var game = Game()
+  needed = play(edit game, regulars.size + 2)
   expect needed.all(clutches => clutches <= 12)
   expect needed[..regulars.size].all(clutches => clutches >= 2)
 }

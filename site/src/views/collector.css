@@ -11,7 +11,7 @@ blockquote { margin: 0; padding: 0; border: 0; color: inherit; font: italic 0.98
 .shown { border: 1px solid var(--right); background: color-mix(in srgb, var(--right) 20%, transparent) }
 .carried { border: 1px dashed var(--halfway) }
 
-@media (max-width: 1000px) {
+@media (max-width: 1100px) {
   .collector { grid-template-columns: 6.5rem 1fr; gap: 0.5rem 0.9rem; padding: 0.75rem }
   .collector > .eyebrow { grid-column: 2; text-align: start }
   .emblem { grid-area: 1 / 1 / 3 / 2; height: 8.5rem }

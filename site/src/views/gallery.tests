@@ -1,4 +1,5 @@
 import test_tabs { css, wait }
+import ../rules/campaign { play }
 import ../rules/game { Game }
 import ../rules/samples { game_with_one_emblem }
 import ../steps { on_table, open_game }
@@ -31,6 +32,21 @@ test "a finished emblem lights a window, and its picture can be saved" {
 
   saved = tab.downloads()[0]
   expect saved.name == "Saffron.png" and saved.body[1..].starts_with("PNG")
+}
+
+fn finished_game() -> Game {
+  var game = Game()
+  _ = play(edit game, 8)
+  game
+}
+
+test "once all eight windows are lit, a traveler arrives" {
+  set_time_limit(120s)
+  tab = open_game(finished_game())
+  expect tab.is_visible("Request 9") and tab.is_visible("— A traveler from Cusco")
+  tab.click("Gallery")
+  expect tab.count(css(".unlit")) == 0
+    and tab.texts(css("li h3")).last() == "An indigo swift among the stars"
 }
 
 test "starting over asks first" {

@@ -1,9 +1,8 @@
 .bench { display: grid; grid-template-columns: 1fr 15rem 1fr; gap: 0.75rem 1.5rem }
 .label { display: grid; align-content: start; gap: 0.4rem; min-width: 0 }
 .label header { display: flex; align-items: center; gap: 0.25rem }
-.label hgroup { flex: 1; min-width: 0 }
-.label h2 { font-size: 1.25rem; line-height: 1.15 }
-.label p { margin: 0; color: var(--muted-foreground); font-size: 0.75rem }
+.label h2 { flex: 1; margin: 0; font-size: 1.25rem; line-height: 1.15 }
+.label p { margin: -0.45rem 0 0; color: var(--muted-foreground); font-size: 0.75rem }
 
 @media (max-width: 1200px) {
   .bench { grid-template-columns: 1fr 1fr }

@@ -32,13 +32,11 @@ pub view LightTable() {
 view Label(id: Id, fly: Damselfly) {
   <article class="label" aria-label={fly.name}>
     <header>
-      <hgroup>
-        <h2>{fly.name}</h2>
-        <p>{lineage(fly, studio.game.book)}</p>
-      </hgroup>
+      <h2>{fly.name}</h2>
       <SaveButton fly={fly}/>
       <ShowButton id={id} fly={fly} class="small"/>
     </header>
+    <p>{lineage(fly, studio.game.book)}</p>
     <GeneCard genome={fly.genome} recipe={studio.recipe}/>
   </article>
 }

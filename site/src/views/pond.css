@@ -1,4 +1,4 @@
-.close-up { display: grid; grid-template-columns: minmax(0, 1fr) 22.5rem; gap: 1rem }
+.close-up { display: grid; grid-template-columns: minmax(0, 1fr) minmax(20rem, 40%); gap: 1rem }
 
 .close-up :global(.water) {
   width: 100%;

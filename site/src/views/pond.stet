@@ -117,9 +117,7 @@ view Nymphs(clutch: Clutch) {
       <h2>
         "The young of {@book[clutch.parents.mother].name} and {@book[clutch.parents.father].name}"
       </h2>
-      <p class="muted">
-        "Each has one copy of every gene from each parent. Raise any that you like."
-      </p>
+      <p class="muted">"Raise any that you like. The rest swim off at the next pairing."</p>
     </header>
     <ul>
       for place, nymph in clutch.nymphs key place {

@@ -52,6 +52,27 @@ test "meals deepen the swatches, until the nymph is full" {
   expect tab.is_visible("It's full.") and tab.is_disabled(algae) and tab.is_disabled(pollen)
 }
 
+test "the nymph in the water deepens as it eats, to the color of its swatch" {
+  tab = at_pond()
+  tab.set_reduced_motion(true)
+  wait(1s)
+  unfed = eye_color(tab)
+  for _ in 0..2 { tab.click(algae) }
+  wait(1s)
+
+  // A dose of azure passes 227/255 of the red, so a copy passes 160 unfed and 100 after two meals.
+  // Two copies then pass 160 × 160 / 255, and 100 × 100 / 255.
+  expect unfed == 100 and eye_color(tab) == 39
+  expect tab.attribute(css(".swatch:first-child .chip"), "style") is some(style)
+    and style.contains("rgb(39")
+}
+
+// How much red is in the nymph's eye, which has the tint of its front wings.
+fn eye_color(tab: BrowserTab) -> Int {
+  box = tab.bounding_box(css(".water"))
+  tab.color_at(css(".water"), box.width * (0.5 + 70.5 / 310.6), box.height * (0.5 + 14.0 / 220.0)).r
+}
+
 test "a meal goes to the nymph that's being watched, and stays with it" {
   tab = at_pond()
   tab.click(css(".clutch li:nth-child(2) button"))
