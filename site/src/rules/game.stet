@@ -99,6 +99,11 @@ pub fn Game.has_fed_nymph(self) -> Bool {
 // Returns false if there's no hungry nymph at that place.
 pub fn Game.feed(edit self, place: Size, meal: Pigment) -> Bool {
   claim result == (old @swimming(place) is some(nymph) and not nymph.diet.is_full())
+  claim if old @swimming(place) is some(before) {
+    @swimming(place) == Nymph { ..before, diet: before.diet.plus(meal) else before.diet }
+  }
+
+  claim every other: Size { other == place or @swimming(other) == old @swimming(other) }
 
   nymph = @swimming(place) else return false
   diet = nymph.diet.plus(meal) else return false

@@ -1,4 +1,5 @@
 // How a collector compares a folded picture with an emblem. Nothing here can see a gene or a meal.
+import ./light { Light }
 import ./picture { Picture, spots }
 
 // How far a color may be from the emblem's, out of 255. It's about what one meal changes.
@@ -14,13 +15,23 @@ pub type Verdict { pub readonly misses: List<Size>, pub readonly likeness: Int }
 
 pub fn Verdict.is_accepted(self) -> Bool { @misses.is_empty() }
 
+spec fn is_near(a: Light, b: Light) -> Bool {
+  -tolerance <= a.red - b.red <= tolerance
+    and -tolerance <= a.green - b.green <= tolerance
+    and -tolerance <= a.blue - b.blue <= tolerance
+}
+
 pub fn judge(shown: Picture, emblem: Picture) -> Verdict {
   // Every spot that's wrong is pointed out, and no other is.
-  claim every i in 0..spots.size { result.misses.has(i) == (gap(shown, emblem, i) > tolerance) }
+  claim every i in 0..spots.size {
+    result.misses.has(i) == not is_near(shown.lights[i], emblem.lights[i])
+  }
+
   claim every i in result.misses { i < spots.size }
 
   // A collector takes a picture that's near enough everywhere, and never one that isn't.
-  claim result.is_accepted() == (every i in 0..spots.size { gap(shown, emblem, i) <= tolerance })
+  claim result.is_accepted()
+    == (every i in 0..spots.size { is_near(shown.lights[i], emblem.lights[i]) })
   claim if shown == emblem { result.is_accepted() }
 
   var misses = List<Size>()

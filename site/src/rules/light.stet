@@ -28,6 +28,7 @@ pub fn Light.through(self, glass: Light) -> Light {
 
 fn dim(level: Level, passed: Level) -> Level {
   claim result <= level and result <= passed
+  claim (full * result - level * passed).abs() <= full / 2
 
   (level * passed + full / 2) / full
 }

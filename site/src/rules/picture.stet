@@ -46,8 +46,9 @@ pub fn light_at(wings: Wings, spot: Point) -> Light {
   // Overlapping never adds light, so the picture is no brighter than any one of its panes.
   claim every pane in panes { result.is_no_brighter_than(pane.glass_at(spot)) }
 
-  // And it's only the panes that take light away.
-  claim if panes.all(pane => pane.glass_at(spot) == lamp) { result == lamp }
+  // It's what's left of the lamp after all four panes, and nothing else.
+  spec glass = panes.map(pane => pane.glass_at(spot))
+  claim result == glass[0].through(glass[1]).through(glass[2]).through(glass[3])
 
   lamp
     .through(wings.back.left.glass_at(spot))
