@@ -6,6 +6,7 @@ import ../rules/collectors { regulars }
 import ../rules/game { Game }
 import ../rules/genes { Genome, both, gene, wing_genes }
 import ../rules/picture { light_at, spots }
+import ../rules/samples { game_with_one_emblem }
 import ../rules/shape { Point, point }
 import ../steps { open_game }
 import ../rules/wings { grow }
@@ -65,6 +66,23 @@ test "four panes that fold on the canvas make the picture that's judged" {
   expect_drawn(tab, "Selene, with wings folded", wings, -62.0, 152.0)
 }
 
-test "the emblem on show is the one that's judged against" {
-  expect_drawn(open_game(Game()), "The emblem", regulars[0].emblem.wings(), -68.0, 132.0)
+test "a pattern's holes are left clear" {
+  haloed = Genome { ..awkward, back: wing_genes(both(:halo), both(:rose)) }
+  tab = open_with(haloed)
+  tab.type("How far Selene's wings are folded", "100")
+  expect_drawn(tab, "Selene, with wings folded", grow(haloed, Game().book[0].diet), -62.0, 152.0)
+}
+
+test "each perch shows its own damselfly's picture" {
+  tab = open_game(Game())
+  for fly in Game().book {
+    expect_drawn(tab, "{fly.name}'s picture", fly.wings(), -68.0, 132.0)
+  }
+}
+
+test "the emblem on show is the one that's judged against, and it changes with the collector" {
+  tab = open_game(Game())
+  expect_drawn(tab, "The emblem", regulars[0].emblem.wings(), -68.0, 132.0)
+  tab.store(:local, "game", json.encode(game_with_one_emblem()))
+  expect_drawn(tab, "The emblem", regulars[1].emblem.wings(), -68.0, 132.0)
 }

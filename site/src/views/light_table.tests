@@ -1,4 +1,6 @@
 import test_tabs { css, open_tab }
+import ../rules/campaign { play }
+import ../rules/game { Game }
 import ../rules/samples { game_with_moon_nymph }
 import ../steps { genes_in, on_table, open_game }
 
@@ -32,6 +34,21 @@ test "a label shows both copies of each gene, marked against the recipe" {
     == "4 of 6 traits shown, and 2 carried"
   expect tab.name_of(css("[aria-label='Choose Ember'] .pips"))
     == "2 of 6 traits shown, and 0 carried"
+}
+
+test "the dots, arrows and pips show what the words say" {
+  var game = Game()
+  _ = play(edit game, 5)
+  tab = open_game(game)
+  tab.click("Show the recipe")
+
+  // Zephyr has gold twice in front, azure and gold behind, and just one upright lean of four.
+  expect tab.texts(css(".label[aria-label=Zephyr] .drop")) == ["G", "G", "A", "G"]
+  expect tab.count(css(".label[aria-label=Zephyr] .arrow.right")) == 3
+
+  // Against the red sail, both patterns and the front lean show, and the other three are carried.
+  expect tab.count(css("[aria-label='Choose Zephyr'] .pips .shown")) == 3
+  expect tab.count(css("[aria-label='Choose Zephyr'] .pips .carried")) == 3
 }
 
 test "the odds for Selene and Ember are Mendel's" {

@@ -1,26 +1,40 @@
 import test_tabs { BrowserTab, css, role }
+import ../rules/collectors { regulars }
+import ../rules/critique { critique }
 import ../rules/game { Game }
 import ../rules/samples { feed_for_amber, game_with_moon_nymph }
+import ../rules/shape { point }
 import ../steps { on_table, open_game, saved_game }
 
 with test_tabs
 
-// Whether there's a white speck near a place on the wing, in the picture that's being judged.
-fn is_dotted(tab: BrowserTab, x: F64, y: F64) -> Bool {
+// Whether there's white at a place on the wing, in the picture that's being judged.
+fn is_white(tab: BrowserTab, x: F64, y: F64) -> Bool {
   picture = role(:img, "What's shown")
   box = tab.bounding_box(picture)
-  zoom = box.width / 105.6
+
+  // The canvas shows an area of 105.6 by 132, and `color_at` stretches that over the whole box.
+  tab.color_at(picture, box.width * (0.5 + x / 105.6), box.height * (0.5 + (y + 68.0) / 132.0)).b
+    > 150
+}
+
+fn is_dotted(tab: BrowserTab, x: F64, y: F64) -> Bool {
   for step in 0..16 {
-    (across, down) = (x + 0.6 * F64(step % 4), y + 0.6 * F64(step / 4))
-    color = tab.color_at(
-      picture,
-      box.width / 2.0 + across * zoom,
-      box.height / 2.0 + (down + 68.0) * zoom,
-    )
-    if color.b > 150 { return true }
+    if is_white(tab, x + 0.6 * F64(step % 4), y + 0.6 * F64(step / 4)) { return true }
   }
 
   false
+}
+
+test "each remark has a pin at its spot" {
+  tab = open_game(Game())
+  tab.click("Show Marigold to the collector")
+  for remark in critique(Game().book[1], regulars[0]).remarks {
+    for step in 0..12 {
+      offset = point(0.0, 3.2).turned(30.0 * F64(step))
+      expect is_white(tab, remark.spot.x + offset.x, remark.spot.y + offset.y)
+    }
+  }
 }
 
 test "the collector refuses an orb, says why, and dots just the places that miss" {
