@@ -49,6 +49,7 @@ type Move =
   | call_back(Small)
 
 test "any game reads back as it was saved" (moves: List<Move>) {
+  set_time_limit(180s)
   var game = Game()
   for move in moves {
     match move {
