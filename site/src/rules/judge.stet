@@ -3,7 +3,7 @@ import ./light { Light }
 import ./picture { Picture, spots }
 
 // How far a color may be from the emblem's, out of 255. It's about what one meal changes.
-pub const tolerance = 26
+const tolerance = 26
 
 // A color that's this far off counts as wholly wrong, and one that's nearer gets part marks.
 const wholly_wrong = 120
@@ -15,10 +15,9 @@ pub type Verdict { pub readonly misses: List<Size>, pub readonly likeness: Int }
 
 pub fn Verdict.is_accepted(self) -> Bool { @misses.is_empty() }
 
+// This spells out README.md's figure, so that a change to `tolerance` alone breaks the proof.
 spec fn is_near(a: Light, b: Light) -> Bool {
-  -tolerance <= a.red - b.red <= tolerance
-    and -tolerance <= a.green - b.green <= tolerance
-    and -tolerance <= a.blue - b.blue <= tolerance
+  (a.red - b.red).abs() <= 26 and (a.green - b.green).abs() <= 26 and (a.blue - b.blue).abs() <= 26
 }
 
 pub fn judge(shown: Picture, emblem: Picture) -> Verdict {

@@ -22,13 +22,21 @@ pub fn Light.through(self, glass: Light) -> Light {
   claim result.is_no_brighter_than(self) and result.is_no_brighter_than(glass)
   claim if glass == clear_glass { result == self }
   claim if self == lamp { result == glass }
+  claim is_share(result.red, @red, glass.red)
+    and is_share(result.green, @green, glass.green)
+    and is_share(result.blue, @blue, glass.blue)
 
   Light { red: dim(@red, glass.red), green: dim(@green, glass.green), blue: dim(@blue, glass.blue) }
 }
 
+// Whether `left` is `passed` 255ths of `level`, to the nearest whole number.
+spec fn is_share(left: Int, level: Int, passed: Int) -> Bool {
+  (255 * left - level * passed).abs() <= 127
+}
+
 fn dim(level: Level, passed: Level) -> Level {
   claim result <= level and result <= passed
-  claim (full * result - level * passed).abs() <= full / 2
+  claim is_share(result, level, passed)
 
   (level * passed + full / 2) / full
 }

@@ -56,3 +56,18 @@ test "a meal never makes any spot of the picture brighter" (
     expect light_at(after, spots[i]).is_no_brighter_than(light_at(before, spots[i]))
   }
 }
+
+// A fault that fell between the spots would get past every collector.
+test "no part of a wing is far from a spot, at any angle that it can rest at" {
+  for degrees in [-8.0, -4.0, 0.0, 4.0, 8.0] {
+    for x in -36..36 by 2 {
+      for y in -132..-8 by 2 {
+        on_wing = point(F64(x) + 0.37, F64(y) + 0.41)
+        if not cut.outline.contains(on_wing) { continue }
+        place = on_wing.turned(degrees)
+        reach = if cut.shards.any(shard => shard.contains(on_wing)) { 1.4 } else { 2.8 }
+        expect spots.any(spot => spot.distance(place) < reach)
+      }
+    }
+  }
+}
