@@ -41,6 +41,9 @@ pub fn Gene.has<T: Equal>(self, allele: T) -> Bool {
 
 // Of the two patterns, only the more dominant shows.
 pub fn WingGenes.shown_pattern(self) -> Pattern {
+  claim result == @pattern.from_mother or result == @pattern.from_father
+  claim Int(result) <= Int(@pattern.from_mother) and Int(result) <= Int(@pattern.from_father)
+
   (first, second) = (@pattern.from_mother, @pattern.from_father)
   if Int(first) <= Int(second) { first } else { second }
 }

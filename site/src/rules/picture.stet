@@ -1,8 +1,11 @@
 // The picture that appears when a lamp shines through four folded wings.
+import ./blanks { Blank }
 import ./cut
+import ./genes { Genome, WingGenes }
 import ./light { Light, lamp }
+import ./pigment { Diet }
 import ./shape { Point, point }
-import ./wings { Wings, degrees_in_lean_step }
+import ./wings { Pane, WingPair, Wings, degrees_in_lean_step, grow, is_grown_from }
 
 pub const spot_spacing = 2.4
 
@@ -55,4 +58,54 @@ pub fn light_at(wings: Wings, spot: Point) -> Light {
     .through(wings.back.right.glass_at(spot))
     .through(wings.front.left.glass_at(spot))
     .through(wings.front.right.glass_at(spot))
+}
+
+// Neither parent's tint is ever lost from the picture. Wherever a pair's pattern lies, the picture
+// is at least as dark as the stain of each copy.
+pub proof fn both_copies_of_a_tint_show(genome: Genome, diet: Diet, spot: Point) {
+  claim if grow(genome, diet) returns wings and light_at(wings, spot) returns light {
+    shows_both_copies(light, spot, wings.front.left, blanks.front, genome.front, diet)
+      and shows_both_copies(light, spot, wings.back.left, blanks.back, genome.back, diet)
+  }
+
+  if grow(genome, diet) returns wings and light_at(wings, spot) returns light {
+    a_pair_shows_both_copies(light, spot, wings.front, blanks.front, genome.front, diet)
+    a_pair_shows_both_copies(light, spot, wings.back, blanks.back, genome.back, diet)
+  }
+}
+
+spec fn shows_both_copies(
+  light: Light,
+  spot: Point,
+  pane: Pane,
+  unstained: [Blank],
+  genes: WingGenes,
+  diet: Diet,
+) -> Bool {
+  place = spot.turned(-pane.lean)
+  if not pane.pattern.contains(place) { return true }
+  i = unstained.find_where(it => it.outline.contains(place)) else return true
+  thickness = unstained[i].thickness
+  light.is_no_brighter_than(diet.stain(genes.tint.from_mother, thickness: thickness))
+    and light.is_no_brighter_than(diet.stain(genes.tint.from_father, thickness: thickness))
+}
+
+proof fn a_pair_shows_both_copies(
+  light: Light,
+  spot: Point,
+  pair: WingPair,
+  unstained: [Blank],
+  genes: WingGenes,
+  diet: Diet,
+) {
+  require is_grown_from(pair, unstained, genes, diet)
+  require light.is_no_brighter_than(pair.left.glass_at(spot))
+  require light.is_no_brighter_than(pair.right.glass_at(spot))
+  claim shows_both_copies(light, spot, pair.left, unstained, genes, diet)
+
+  // The spot is in the same shard of both wings.
+  place = spot.turned(-pair.left.lean)
+  found = unstained.find_where(it => it.outline.contains(place))
+  prove pair.left.shards.find_where(it => it.outline.contains(place)) == found
+  prove pair.right.shards.find_where(it => it.outline.contains(place)) == found
 }

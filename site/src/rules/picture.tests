@@ -1,7 +1,7 @@
-import ./genes { Genome, Lean, WingGenes, both }
+import ./collectors { regulars }
+import ./genes { Lean, both, gene }
 import ./pattern { Pattern }
-import ./pigment { Diet, Pigment }
-import ./wings { grow }
+import ./pigment { Pigment }
 
 fn moon_on_amber(lean: Lean = :upright) -> Wings {
   genome = Genome {
@@ -18,6 +18,18 @@ test "a blue moon over a gold wash folds into a green moon on amber" {
   expect amber.red > 220 and 160 < amber.green < 200 and amber.blue < 40
   expect green.red < 60 and green.green > 110 and green.blue < 40
   expect light_at(moon_on_amber(), point(40.0, -30.0)) == lamp
+}
+
+test "the red sun has both its rose and its gold, whichever parent gave which" (is_swapped: Bool) {
+  var sun = regulars[1].emblem
+  if is_swapped { sun.genome.front.tint = gene(:gold, :rose) }
+
+  // Two meals make 7 to 9 doses. Rose then passes 35 to 44% of the green, and gold 26 to 36% of the
+  // blue. The ivory of the glass and the other pigment each take a little more.
+  for x in -10..=10 {
+    light = light_at(sun.wings(), point(F64(x) + 0.37, -95.0))
+    expect light.red > 210 and 65 < light.green < 95 and 35 < light.blue < 62
+  }
 }
 
 test "the scattered shards fold into a whole moon, with no gap and no stray green" {

@@ -24,13 +24,52 @@ pub data WingPair { left: Pane, right: Pane }
 pub type Wings { pub readonly front: WingPair, pub readonly back: WingPair }
 
 pub fn grow(genome: Genome, diet: Diet) -> Wings {
+  claim is_grown_from(result.front, blanks.front, genome.front, diet)
+  claim is_grown_from(result.back, blanks.back, genome.back, diet)
+
   Wings {
     front: stain_pair(blanks.front, genome.front, diet),
     back: stain_pair(blanks.back, genome.back, diet),
   }
 }
 
+// Both wings have the pattern that shows and the lean that the genes add up to. In every shard,
+// they hold between them the stain of both copies of the tint gene, and no more.
+pub spec fn is_grown_from(
+  pair: WingPair,
+  unstained: [Blank],
+  genes: WingGenes,
+  diet: Diet,
+) -> Bool {
+  (left, right) = (pair.left, pair.right)
+  pattern = genes.shown_pattern().shape().moved(cut.heart_of_wing.x, cut.heart_of_wing.y)
+  lean = 4.0 * F64(genes.lean.from_mother.steps + genes.lean.from_father.steps)
+  identical(left.pattern, pattern)
+    and identical(right.pattern, pattern)
+    and identical(left.lean, lean)
+    and identical(right.lean, lean)
+    and left.shards.size == unstained.size
+    and right.shards.size == unstained.size
+    and (every i, blank in unstained {
+      is_stained(left.shards[i], right.shards[i], blank, genes, diet)
+    })
+}
+
+spec fn is_stained(left: Shard, right: Shard, blank: Blank, genes: WingGenes, diet: Diet) -> Bool {
+  mothers = diet.stain(genes.tint.from_mother, thickness: blank.thickness)
+  fathers = diet.stain(genes.tint.from_father, thickness: blank.thickness)
+  identical(left.outline, blank.outline)
+    and identical(right.outline, blank.outline)
+    and left.base == blank.left_base
+    and right.base == blank.right_base
+    and left.stain.through(right.stain) == mothers.through(fathers)
+    and (left.stain.is_no_brighter_than(mothers) or right.stain.is_no_brighter_than(mothers))
+    and (left.stain.is_no_brighter_than(fathers) or right.stain.is_no_brighter_than(fathers))
+}
+
 fn stain_pair(pair: [Blank], genes: WingGenes, diet: Diet) -> WingPair {
+  claim is_grown_from(result, pair, genes, diet)
+
   shown = genes.shown_pattern()
   pattern = shown.shape().moved(cut.heart_of_wing.x, cut.heart_of_wing.y)
   lean = degrees_in_lean_step * F64(genes.lean_steps())
@@ -42,6 +81,9 @@ fn stain_pair(pair: [Blank], genes: WingGenes, diet: Diet) -> WingPair {
 
   var left = List<Shard>(), right = List<Shard>()
   for i, blank in pair {
+    invariant left.size == i and right.size == i
+    invariant every done in 0..i { is_stained(left[done], right[done], pair[done], genes, diet) }
+
     var left_stain = clear_glass, right_stain = clear_glass
     for pigment in [genes.tint.from_mother, genes.tint.from_father] {
       edit stain = if deals[Int(pigment)][i] { left_stain } else { right_stain }
@@ -77,6 +119,13 @@ pub fn tint_of(genes: WingGenes, diet: Diet) -> Light {
 
 // The glass that this pane puts in the way at a spot, when it's folded.
 pub fn Pane.glass_at(self, spot: Point) -> Light {
+  spec place = spot.turned(-@lean)
+  claim match @shards.find_where(it => it.outline.contains(place)) {
+    none => result == clear_glass
+    some(i) if @pattern.contains(place) => result == @shards[i].base.through(@shards[i].stain)
+    some(i) => result == @shards[i].base
+  }
+
   on_wing = spot.turned(-@lean)
   shard = @shards.first_where(it => it.outline.contains(on_wing)) else return clear_glass
   if @pattern.contains(on_wing) { shard.base.through(shard.stain) } else { shard.base }
