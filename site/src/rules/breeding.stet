@@ -9,7 +9,21 @@ pub data WingLuck { pattern: Toss, tint: Toss, lean: Toss }
 // The twelve coin tosses that decide one egg.
 pub data Luck { front: WingLuck, back: WingLuck }
 
-pub fn toss_coins() -> Luck { Luck { front: toss_for_wings(), back: toss_for_wings() } }
+pub fn toss_coins() -> Luck {
+  // Every coin is a draw of its own from two equally likely numbers, one for each face.
+  claim before Random.below(faces) { faces == 2 }
+  claim Random.below.calls.map(draw => draw.result == 0) == coins_of(result)
+
+  Luck { front: toss_for_wings(), back: toss_for_wings() }
+}
+
+spec fn coins_of(luck: Luck) -> [Bool] {
+  (front, back) = (luck.front, luck.back)
+  [front.pattern, front.tint, front.lean, back.pattern, back.tint, back.lean].flat_map(it => [
+    it.mother_gives_first,
+    it.father_gives_first,
+  ])
+}
 
 fn toss_for_wings() -> WingLuck { WingLuck { pattern: toss(), tint: toss(), lean: toss() } }
 
@@ -36,10 +50,39 @@ fn inherits<T: Equal>(child: Gene<T>, mother: Gene<T>, father: Gene<T>) -> Bool 
 pub fn cross(mother: Genome, father: Genome, luck: Luck) -> Genome {
   claim is_child_of(result, mother, father)
 
+  // Each coin decides one copy, and nothing else does.
+  claim follows_coins(result.front, mother.front, father.front, luck.front)
+  claim follows_coins(result.back, mother.back, father.back, luck.back)
+
   Genome {
     front: cross_wings(mother.front, father.front, luck.front),
     back: cross_wings(mother.back, father.back, luck.back),
   }
+}
+
+spec fn follows_coins(
+  child: WingGenes,
+  mother: WingGenes,
+  father: WingGenes,
+  luck: WingLuck,
+) -> Bool {
+  follows_toss(child.pattern, mother.pattern, father.pattern, luck.pattern)
+    and follows_toss(child.tint, mother.tint, father.tint, luck.tint)
+    and follows_toss(child.lean, mother.lean, father.lean, luck.lean)
+}
+
+spec fn follows_toss<T: Equal>(
+  child: Gene<T>,
+  mother: Gene<T>,
+  father: Gene<T>,
+  tossed: Toss,
+) -> Bool {
+  is_passed(child.from_mother, mother, tossed.mother_gives_first)
+    and is_passed(child.from_father, father, tossed.father_gives_first)
+}
+
+spec fn is_passed<T: Equal>(allele: T, parent: Gene<T>, is_first: Bool) -> Bool {
+  if is_first { allele == parent.from_mother } else { allele == parent.from_father }
 }
 
 fn cross_wings(mother: WingGenes, father: WingGenes, luck: WingLuck) -> WingGenes {

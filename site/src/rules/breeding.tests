@@ -21,3 +21,24 @@ test "all twelve coins are tossed apart, so two hybrids have thousands of differ
   // Drawing 4,096 times from 4,096 equally likely eggs finds about 2,590. Eleven coins can't.
   expect 2450 < Set.of(eggs).size < 2730
 }
+
+test "each parent passes on either copy of every gene half of the time" {
+  var firsts = [0; 12]
+  for _ in 0..10_000 {
+    egg = cross(hybrid, hybrid, toss_coins())
+    for i, is_first in first_copies_in(egg.front) + first_copies_in(egg.back) {
+      if is_first { firsts[i] += 1 }
+    }
+  }
+
+  // Fair coins stray from 5,000 by about 50. One that lands 5 times in 9 would stray by 555.
+  expect firsts.all(count => 4780 < count < 5220)
+}
+
+fn first_copies_in(genes: WingGenes) -> List<Bool> {
+  [
+    genes.pattern.from_mother == :orb, genes.pattern.from_father == :orb,
+    genes.tint.from_mother == :azure, genes.tint.from_father == :azure,
+    genes.lean.from_mother == :left, genes.lean.from_father == :left,
+  ]
+}
