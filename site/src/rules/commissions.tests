@@ -28,6 +28,13 @@ test "the wild stock always has every gene that the open emblem needs" {
   }
 }
 
+test "a nymph with an emblem's genes can be fed the emblem's meals" {
+  for finished in 0..200 {
+    emblem = commission(finished).emblem
+    expect Pigment.all.all(it => emblem.diet.meals(it) == 0 or emblem.genome.makes(it))
+  }
+}
+
 test "no wild damselfly satisfies a regular collector" {
   for finished, regular in regulars {
     emblem = regular.emblem.picture()

@@ -17,6 +17,12 @@ pub const clutch_size = 8
 // Once a nymph has emerged, `adult` says which damselfly it became.
 pub data Nymph is Json { genome: Genome, diet: Diet = Diet {}, adult: Id? = none }
 
+pub fn Nymph.can_eat(self, meal: Pigment) -> Bool {
+  claim result == (@diet.azure + @diet.rose + @diet.gold < 5 and @genome.makes(meal))
+
+  not @diet.is_full() and @genome.makes(meal)
+}
+
 pub data Clutch is Json { parents: Parents, nymphs: List<Nymph> }
 
 pub type Game {
@@ -42,6 +48,9 @@ pub type Game {
   claim is_at_home(@light_table.left, @book) and is_at_home(@light_table.right, @book)
   claim every id in @gallery { id < @book.size }
   claim every method { keeps_wings(old @book, @book) }
+  claim every method {
+    if wastes_no_meal(old @pond) { wastes_no_meal(@pond) }
+  }
 
 pub Game is Json
 
@@ -64,7 +73,19 @@ spec fn keeps_wings(before: [Damselfly], after: [Damselfly]) -> Bool {
     })
 }
 
+// No nymph has eaten a pigment that it has no gene for.
+spec fn wastes_no_meal(pond: Clutch?) -> Bool {
+  clutch = pond else return true
+  every nymph in clutch.nymphs {
+    every pigment: Pigment {
+      nymph.diet.meals(pigment) == 0 or nymph.genome.makes(pigment)
+    }
+  }
+}
+
 pub fn Game.new() -> Game {
+  claim result.pond is none
+
   Game { book: founders, light_table: Table { left: 0, right: 1, older: :left } }
 }
 
@@ -96,17 +117,19 @@ pub fn Game.has_fed_nymph(self) -> Bool {
     and clutch.nymphs.any(nymph => nymph.adult is none and nymph.diet != Diet {})
 }
 
-// Returns false if there's no hungry nymph at that place.
+// Returns false if there's no hungry nymph at that place, or it has no gene for that pigment.
 pub fn Game.feed(edit self, place: Size, meal: Pigment) -> Bool {
-  claim result == (old @swimming(place) is some(nymph) and not nymph.diet.is_full())
-  claim if old @swimming(place) is some(before) {
-    @swimming(place) == Nymph { ..before, diet: before.diet.plus(meal) else before.diet }
+  claim result == (old @swimming(place) is some(nymph) and nymph.can_eat(meal))
+  claim if not result { identical(self, old self) }
+  claim if result and old @swimming(place) is some(before) {
+    before.diet.plus(meal) is some(diet) and @swimming(place) == Nymph { ..before, diet }
   }
 
   claim every other: Size { other == place or @swimming(other) == old @swimming(other) }
 
   nymph = @swimming(place) else return false
-  diet = nymph.diet.plus(meal) else return false
+  if not nymph.can_eat(meal) { return false }
+  diet = nymph.diet.plus(meal) else panic("a nymph that can eat isn't full")
   if edit @pond is some(clutch) { clutch.nymphs[place].diet = diet }
   true
 }

@@ -14,9 +14,18 @@ test "the first emblem can be bred in two generations, and then the next collect
 test "a nymph emerges once, and eats nothing afterward or when it's full" {
   var game = game_with_moon_nymph()
   feed_for_amber(edit game, 0)
-  expect not game.feed(0, :rose)
-  expect game.emerge(1) == 5 and game.emerge(1) is none and not game.feed(1, :rose)
+  expect not game.feed(0, :rose) and not game.feed(0, :gold)
+  expect game.emerge(1) == 5 and game.emerge(1) is none
+  expect not game.feed(1, :rose) and not game.feed(1, :gold)
   expect game.emerge(2) is none and game.book.size == 6
+}
+
+test "a nymph eats only the pigments that it has a gene for, even a single copy" {
+  // The first egg gets Selene's rose, and the second her azure.
+  var game = Game()
+  game.pair([egg(true), egg(false)])
+  expect game.feed(0, :rose) and not game.feed(1, :rose)
+  expect game.swimming(0)?.diet == Diet { rose: 1 } and game.swimming(1)?.diet == Diet {}
 }
 
 test "meals aren't inherited" {

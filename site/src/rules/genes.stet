@@ -39,6 +39,19 @@ pub fn Gene.has<T: Equal>(self, allele: T) -> Bool {
   @from_mother == allele or @from_father == allele
 }
 
+// Whether any of the four copies of a tint gene makes this pigment.
+pub fn Genome.makes(self, pigment: Pigment) -> Bool {
+  claim result
+    == [
+      @front.tint.from_mother,
+      @front.tint.from_father,
+      @back.tint.from_mother,
+      @back.tint.from_father,
+    ].has(pigment)
+
+  @front.tint.has(pigment) or @back.tint.has(pigment)
+}
+
 // Of the two patterns, only the more dominant shows.
 pub fn WingGenes.shown_pattern(self) -> Pattern {
   claim result == @pattern.from_mother or result == @pattern.from_father

@@ -64,12 +64,12 @@ view Feeding(nymph: Nymph) {
 }
 
 view Food(nymph: Nymph, pigment: Pigment) {
-  live is_useful = nymph.genome.front.tint.has(pigment) or nymph.genome.back.tint.has(pigment)
+  live is_useful = nymph.genome.makes(pigment)
 
   <button
     class="plain tile food"
     aria-label="Feed {pigment.food.lower_ascii()}, for {pigment.name}"
-    disabled={nymph.diet.is_full() or not @is_useful}
+    disabled={not nymph.can_eat(pigment)}
     on.click={studio.feed(pigment)}
   >
     <Drop pigment={pigment}/>

@@ -1,7 +1,9 @@
+import json
 import test_tabs { BrowserTab, css, open_tab, role, wait }
 import ../rules/breeding { is_child_of }
+import ../rules/game { Game }
 import ../rules/pigment { Diet }
-import ../rules/samples { game_with_moon_nymph }
+import ../rules/samples { egg, game_with_moon_nymph }
 import ../rules/wild { founders }
 import ../steps { genes_in, on_table, open_game, saved_game }
 
@@ -115,4 +117,15 @@ test "two tabs raise one nymph together, and it emerges only once" {
   expect first.texts(css(".food small")) == ["1 eaten", "has no rose", "1 eaten"]
   first.click("Let it emerge")
   expect second.is_visible("Saffron has emerged") and not second.is_visible("Let it emerge")
+}
+
+test "a tab that missed a new clutch can't feed its nymph a pigment that it has no gene for" {
+  var game = Game()
+  game.pair([egg(true)])
+  tab = open_game(game)
+  tab.click("Pond")
+  game.pair([egg(false)])
+  tab.store(:local, "game", json.encode(game), is_heard: false)
+  tab.click("Feed bloodworm, for rose")
+  expect saved_game(tab) == game and tab.is_disabled("Feed bloodworm, for rose")
 }
