@@ -1,3 +1,4 @@
+import json
 import test_tabs { BrowserTab, css, open_blank_tab, role, wait }
 import ./rules/game { Game }
 import ./rules/samples { game_with_one_emblem }
@@ -56,6 +57,14 @@ test "a damaged save gives a new game" {
   tab.store(:local, "game", `{"book": [], "light_table": {"left": 0, "right": 1, "older": "left"}}`)
   tab.visit("/")
   expect on_table(tab) == ["Selene", "Marigold"]
+}
+
+test "a save whose nymph became a missing damselfly gives a new game, with a pond that opens" {
+  tab = open_blank_tab()
+  tab.store(:local, "game", json.encode(game_with_one_emblem()).replace(`"adult":5`, `"adult":99`))
+  tab.visit("/")
+  tab.click("Pond")
+  expect tab.is_visible("The pond is still") and tab.is_visible("Request 1 of 8")
 }
 
 test "every room fits a phone" {

@@ -43,6 +43,23 @@ pub type Game {
     are_in(clutch.parents, @book)
       and (every nymph in clutch.nymphs { descends(nymph.genome, clutch.parents, @book) })
   }
+  // Parents come before their young, so no damselfly is its own ancestor.
+  claim every id, fly in @book { follows_parents(fly, id, @book) }
+  // A nymph that has emerged is an adult in the book, and no other nymph is that adult.
+  claim if @pond is some(clutch) {
+    every nymph in clutch.nymphs {
+      if nymph.adult is some(id) {
+        id < @book.size and grew_from(@book[id], nymph, clutch.parents)
+      }
+    }
+  }
+  claim if @pond is some(clutch) {
+    every place, nymph in clutch.nymphs {
+      every earlier in 0..place {
+        nymph.adult is none or clutch.nymphs[earlier].adult != nymph.adult
+      }
+    }
+  }
   // A wild damselfly is never released, so no gene can be lost for good.
   claim every fly in @book { not (fly.is_wild() and fly.is_released) }
   claim is_at_home(@light_table.left, @book) and is_at_home(@light_table.right, @book)
@@ -63,13 +80,24 @@ fn descends(child: Genome, parents: Parents, book: [Damselfly]) -> Bool {
     and is_child_of(child, book[parents.mother].genome, book[parents.father].genome)
 }
 
+spec fn follows_parents(fly: Damselfly, id: Id, book: [Damselfly]) -> Bool {
+  parents = fly.parents else return fly.generation == 0
+  parents.mother < id < book.size
+    and parents.father < id
+    and fly.generation == max(book[parents.mother].generation, book[parents.father].generation) + 1
+}
+
+spec fn grew_from(fly: Damselfly, nymph: Nymph, parents: Parents) -> Bool {
+  fly.genome == nymph.genome and fly.diet == nymph.diet and fly.parents == parents
+}
+
 fn is_at_home(id: Id, book: [Damselfly]) -> Bool { id < book.size and not book[id].is_released }
 
-// An adult's genes and tints never change, and it never leaves the book.
+// An adult never leaves the book, and nothing about it changes but whether it's released.
 spec fn keeps_wings(before: [Damselfly], after: [Damselfly]) -> Bool {
   before.size <= after.size
     and (every id, fly in before {
-      after[id].genome == fly.genome and after[id].diet == fly.diet
+      after[id] == Damselfly { ..fly, is_released: after[id].is_released }
     })
 }
 
@@ -99,6 +127,14 @@ pub fn Game.pair(edit self, eggs: [Luck]) {
     and clutch.nymphs.size == eggs.size
     and clutch.parents == Parents { mother: @light_table.left, father: @light_table.right }
 
+  // Each nymph hatches unfed, from an egg of its own.
+  claim @pond is some(clutch)
+    and clutch.nymphs == eggs.map(luck => Nymph {
+      genome: cross(@book[@light_table.left].genome, @book[@light_table.right].genome, luck),
+    })
+
+  claim identical(self, Game { ..old self, pond: @pond })
+
   (mother, father) = (@light_table.left, @light_table.right)
   nymphs =
     eggs.map(luck => Nymph { genome: cross(@book[mother].genome, @book[father].genome, luck) })
@@ -107,6 +143,14 @@ pub fn Game.pair(edit self, eggs: [Luck]) {
 
 // The nymph at this place in the clutch, unless it has emerged.
 pub fn Game.swimming(self, place: Size) -> Nymph? {
+  claim if @pond is some(clutch)
+      and place < clutch.nymphs.size
+      and clutch.nymphs[place].adult is none {
+    result == clutch.nymphs[place]
+  } else {
+    result is none
+  }
+
   nymph = try (try @pond).nymphs.get(place)
   if nymph.adult is none { nymph } else { none }
 }
@@ -138,9 +182,14 @@ pub fn Game.feed(edit self, place: Size, meal: Pigment) -> Bool {
 pub fn Game.emerge(edit self, place: Size) -> Id? {
   claim (result is none) == (old @swimming(place) is none)
   claim @swimming(place) is none
-  claim if old @swimming(place) is some(nymph) {
-    result is some(id) and @book[id].genome == nymph.genome and @book[id].diet == nymph.diet
+  claim if old @swimming(place) is some(nymph) and old @pond is some(clutch) {
+    result == old @book.size
+      and @book.size == old @book.size + 1
+      and grew_from(@book[old @book.size], nymph, clutch.parents)
   }
+
+  claim if result is none { identical(self, old self) }
+  claim every other: Size { other == place or @swimming(other) == old @swimming(other) }
 
   nymph = try @swimming(place)
   parents = (try @pond).parents
