@@ -1,6 +1,7 @@
 // The collectors who come in turn, and the emblems that they ask for.
 import ./damselfly { Damselfly }
 import ./genes { Genome, both, gene, wing_genes }
+import ./judge { judge }
 import ./picture { Picture, fold }
 import ./pigment { Diet }
 import ./wings { Wings, grow }
@@ -11,6 +12,22 @@ pub data Emblem { title: Text, genome: Genome, diet: Diet }
 pub fn Emblem.wings(self) -> Wings { grow(@genome, @diet) }
 
 pub fn Emblem.picture(self) -> Picture { fold(@wings()) }
+
+// Whether a collector accepts this damselfly for the emblem.
+pub fn Emblem.is_met_by(self, fly: Damselfly) -> Bool {
+  claim if grow(fly.genome, fly.diet) returns shown
+      and grow(@genome, @diet) returns wanted
+      and judge(fold(shown), fold(wanted)) returns verdict {
+    result == verdict.is_accepted()
+  }
+
+  // A breeder who follows the recipe is never refused, whatever genes the damselfly hides.
+  claim if fly.genome.looks_like(@genome) and fly.diet == @diet { result }
+
+  // The same wings make the same picture, so there's no need to fold them.
+  if fly.genome.looks_like(@genome) and fly.diet == @diet { return true }
+  judge(fold(fly.wings()), @picture()).is_accepted()
+}
 
 // A collector may bring a wild damselfly, which has a gene that the emblem needs.
 pub data Commission {

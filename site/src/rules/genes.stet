@@ -68,3 +68,19 @@ pub fn WingGenes.second_pattern(self) -> Pattern {
 
 // The two copies of the lean gene add up. A positive number is to the right.
 pub fn WingGenes.lean_steps(self) -> Int { @lean.from_mother.steps + @lean.from_father.steps }
+
+// All that shows of a pair's genes. It doesn't say which parent gave which tint.
+pub data Look { pattern: Pattern, tints: (Pigment, Pigment), lean_steps: Int }
+
+pub fn WingGenes.look(self) -> Look {
+  (a, b) = (@tint.from_mother, @tint.from_father)
+  Look {
+    pattern: @shown_pattern(),
+    tints: if Int(a) <= Int(b) { (a, b) } else { (b, a) },
+    lean_steps: @lean_steps(),
+  }
+}
+
+pub fn Genome.looks_like(self, other: Genome) -> Bool {
+  @front.look() == other.front.look() and @back.look() == other.back.look()
+}

@@ -5,7 +5,7 @@
 import random
 import ./blanks { Blank }
 import ./cut
-import ./genes { Genome, WingGenes }
+import ./genes { Genome, Look, WingGenes }
 import ./light { Light, clear_glass }
 import ./pigment { Diet, Pigment }
 import ./shape { Outline, Point, Shape }
@@ -28,8 +28,8 @@ pub fn grow(genome: Genome, diet: Diet) -> Wings {
   claim is_grown_from(result.back, blanks.back, genome.back, diet)
 
   Wings {
-    front: stain_pair(blanks.front, genome.front, diet),
-    back: stain_pair(blanks.back, genome.back, diet),
+    front: stain_pair(blanks.front, genome.front.look(), diet),
+    back: stain_pair(blanks.back, genome.back.look(), diet),
   }
 }
 
@@ -51,41 +51,56 @@ pub spec fn is_grown_from(
     and left.shards.size == unstained.size
     and right.shards.size == unstained.size
     and (every i, blank in unstained {
-      is_stained(left.shards[i], right.shards[i], blank, genes, diet)
+      is_stained(
+        left.shards[i],
+        right.shards[i],
+        blank,
+        (genes.tint.from_mother, genes.tint.from_father),
+        diet,
+      )
     })
 }
 
-spec fn is_stained(left: Shard, right: Shard, blank: Blank, genes: WingGenes, diet: Diet) -> Bool {
-  mothers = diet.stain(genes.tint.from_mother, thickness: blank.thickness)
-  fathers = diet.stain(genes.tint.from_father, thickness: blank.thickness)
+spec fn is_stained(
+  left: Shard,
+  right: Shard,
+  blank: Blank,
+  tints: (Pigment, Pigment),
+  diet: Diet,
+) -> Bool {
+  first = diet.stain(tints.0, thickness: blank.thickness)
+  second = diet.stain(tints.1, thickness: blank.thickness)
   identical(left.outline, blank.outline)
     and identical(right.outline, blank.outline)
     and left.base == blank.left_base
     and right.base == blank.right_base
-    and left.stain.through(right.stain) == mothers.through(fathers)
-    and (left.stain.is_no_brighter_than(mothers) or right.stain.is_no_brighter_than(mothers))
-    and (left.stain.is_no_brighter_than(fathers) or right.stain.is_no_brighter_than(fathers))
+    and left.stain.through(right.stain) == first.through(second)
+    and (left.stain.is_no_brighter_than(first) or right.stain.is_no_brighter_than(first))
+    and (left.stain.is_no_brighter_than(second) or right.stain.is_no_brighter_than(second))
 }
 
-fn stain_pair(pair: [Blank], genes: WingGenes, diet: Diet) -> WingPair {
-  claim is_grown_from(result, pair, genes, diet)
+fn stain_pair(pair: [Blank], look: Look, diet: Diet) -> WingPair {
+  claim every genes: WingGenes {
+    if genes.look() == look { is_grown_from(result, pair, genes, diet) }
+  }
 
-  shown = genes.shown_pattern()
-  pattern = shown.shape().moved(cut.heart_of_wing.x, cut.heart_of_wing.y)
-  lean = degrees_in_lean_step * F64(genes.lean_steps())
+  pattern = look.pattern.shape().moved(cut.heart_of_wing.x, cut.heart_of_wing.y)
+  lean = degrees_in_lean_step * F64(look.lean_steps)
 
   // The pattern seeds the dealing, so relatives that show the same one are scattered alike. Each
   // pigment is dealt by itself, so a wing with two has shards of either color and of their mix.
-  var rng = random.new(Int(shown))
+  var rng = random.new(Int(look.pattern))
   deals = Pigment.all.map(_ => deal(pair.size, edit rng))
 
   var left = List<Shard>(), right = List<Shard>()
   for i, blank in pair {
     invariant left.size == i and right.size == i
-    invariant every done in 0..i { is_stained(left[done], right[done], pair[done], genes, diet) }
+    invariant every done in 0..i {
+      is_stained(left[done], right[done], pair[done], look.tints, diet)
+    }
 
     var left_stain = clear_glass, right_stain = clear_glass
-    for pigment in [genes.tint.from_mother, genes.tint.from_father] {
+    for pigment in [look.tints.0, look.tints.1] {
       edit stain = if deals[Int(pigment)][i] { left_stain } else { right_stain }
       stain = stain.through(diet.stain(pigment, thickness: blank.thickness))
     }
