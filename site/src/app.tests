@@ -2,7 +2,7 @@ import json
 import test_tabs { BrowserTab, css, open_blank_tab, role, wait }
 import ./rules/game { Game }
 import ./rules/samples { game_with_one_emblem }
-import ./steps { on_table, open_game }
+import ./steps { on_table, open_game, saved_game }
 
 with test_tabs
 
@@ -65,6 +65,16 @@ test "a save whose nymph became a missing damselfly gives a new game, with a pon
   tab.visit("/")
   tab.click("Pond")
   expect tab.is_visible("The pond is still") and tab.is_visible("Request 1 of 8")
+}
+
+test "a save whose gallery wasn't earned gives a new game, and its text is set aside" {
+  forged = json.encode(Game()).replace(`"gallery":[]`, `"gallery":[0,0,0]`)
+  tab = open_blank_tab()
+  tab.store(:local, "game", forged)
+  tab.visit("/")
+  expect tab.is_visible("Request 1 of 8")
+  tab.click("Choose Ember")
+  expect saved_game(tab).gallery == [] and tab.stored(:local, "game.unread") == forged
 }
 
 test "every room fits a phone" {

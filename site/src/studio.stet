@@ -8,6 +8,7 @@ import ./rules/damselfly { Damselfly, Id }
 import ./rules/game { Game, clutch_size }
 import ./rules/genes { Genome }
 import ./rules/pigment { Pigment }
+import ./rules/saving { read_save }
 
 pub table Room | label: Str {
   light_table  | "Light table"
@@ -25,7 +26,7 @@ pub data Showing { fly: Damselfly, collector: Size }
 
 pub var showing: Showing? = none
 
-live saved = storage.slot("game", Game())
+live saved = storage.slot("game", Game(), from_text: read_save)
 
 pub live game = @saved.value
 pub live request = commission(@game.gallery.size)

@@ -1,11 +1,13 @@
 // A simple player, who checks that the game can be won, and that it takes neither one step nor
 // ages.
+import json
 import ./breeding { toss_coins }
 import ./collectors { Emblem, regulars }
 import ./commissions { commission }
 import ./game { Game, clutch_size }
 import ./genes { Genome }
 import ./pigment { Pigment }
+import ./saving { read_save }
 import ./traits { count_traits, lacked_by }
 
 fn merit(genome: Genome, recipe: Genome) -> Int {
@@ -64,4 +66,5 @@ test "every regular and two travelers can be satisfied, in a few clutches each" 
   needed = play(edit game, regulars.size + 2)
   expect needed.all(clutches => clutches <= 12)
   expect needed[..regulars.size].all(clutches => clutches >= 2)
+  expect read_save(json.encode(game)) == game
 }

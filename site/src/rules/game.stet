@@ -65,6 +65,11 @@ pub type Game {
   claim is_at_home(@light_table.left, @book) and is_at_home(@light_table.right, @book)
   claim every id in @gallery { id < @book.size }
   claim every method { keeps_wings(old @book, @book) }
+  // A window is lit only by a damselfly that its collector accepts, and it stays lit.
+  claim every method {
+    if is_earned(old @gallery, old @book) { is_earned(@gallery, @book) }
+  }
+  claim every method { @gallery.starts_with(old @gallery) }
   claim every method {
     if wastes_no_meal(old @pond) { wastes_no_meal(@pond) }
   }
@@ -101,6 +106,12 @@ spec fn keeps_wings(before: [Damselfly], after: [Damselfly]) -> Bool {
     })
 }
 
+spec fn is_earned(gallery: [Id], book: [Damselfly]) -> Bool {
+  every number, id in gallery {
+    id < book.size and commission(number).emblem.is_met_by(book[id])
+  }
+}
+
 // No nymph has eaten a pigment that it has no gene for.
 spec fn wastes_no_meal(pond: Clutch?) -> Bool {
   clutch = pond else return true
@@ -112,9 +123,20 @@ spec fn wastes_no_meal(pond: Clutch?) -> Bool {
 }
 
 pub fn Game.new() -> Game {
-  claim result.pond is none
+  claim result.pond is none and result.gallery.is_empty()
 
   Game { book: founders, light_table: Table { left: 0, right: 1, older: :left } }
+}
+
+// Whether every window has a damselfly that its collector accepts.
+pub fn Game.is_gallery_earned(self) -> Bool {
+  claim result == is_earned(@gallery, @book)
+
+  for number, id in @gallery {
+    if not commission(number).emblem.is_met_by(@book[id]) { return false }
+  }
+
+  true
 }
 
 pub fn Game.choose(edit self, id: Id) {
