@@ -85,8 +85,19 @@ pub fn emerge() {
 
 // The game moves on at once if it's accepted, so a reload during the verdict loses nothing.
 pub fn show(id: Id) {
-  @showing = Showing { fly: @game.book.get(id) else return, collector: @game.gallery.size }
-  if @saved.change(it => it.show(id)) { @room = :light_table }
+  (shown, is_accepted) = @saved.change(it => {
+    // Another tab may have moved on, so the verdict is drawn from the game that's being changed.
+    before = showing_in(it, id)
+    (before, it.show(id))
+  })
+
+  @showing = shown
+  if is_accepted { @room = :light_table }
+}
+
+fn showing_in(newest: Game, id: Id) -> Showing? {
+  fly = try newest.book.get(id)
+  if fly.is_released { none } else { Showing { fly, collector: newest.gallery.size } }
 }
 
 pub fn end_showing() { @showing = none }

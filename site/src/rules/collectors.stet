@@ -11,7 +11,11 @@ pub data Emblem { title: Text, genome: Genome, diet: Diet }
 
 pub fn Emblem.wings(self) -> Wings { grow(@genome, @diet) }
 
-pub fn Emblem.picture(self) -> Picture { fold(@wings()) }
+pub fn Emblem.picture(self) -> Picture {
+  claim result == fold(grow(@genome, @diet))
+
+  fold(@wings())
+}
 
 // Whether a collector accepts this damselfly for the emblem.
 pub fn Emblem.is_met_by(self, fly: Damselfly) -> Bool {

@@ -4,10 +4,14 @@ import ./damselfly { Damselfly }
 import ./judge { Verdict, judge }
 import ./picture { fold }
 import ./remarks { Remark, remarks }
+import ./wings { grow }
 
 pub data Critique { verdict: Verdict, remarks: List<Remark> }
 
 pub fn critique(fly: Damselfly, request: Commission) -> Critique {
+  // This is the verdict that the player sees, and `Game.show` claims to act on the same one.
+  claim result.verdict == judge(fold(grow(fly.genome, fly.diet)), request.emblem.picture())
+
   (shown, emblem) = (fold(fly.wings()), request.emblem.picture())
   verdict = judge(shown, emblem)
   Critique { remarks: remarks(shown, emblem, verdict), verdict }

@@ -123,7 +123,7 @@ spec fn wastes_no_meal(pond: Clutch?) -> Bool {
 }
 
 pub fn Game.new() -> Game {
-  claim result.pond is none and result.gallery.is_empty()
+  claim result.book == founders and result.pond is none and result.gallery.is_empty()
 
   Game { book: founders, light_table: Table { left: 0, right: 1, older: :left } }
 }
@@ -234,10 +234,19 @@ pub fn Game.can_release(self, id: Id) -> Bool {
 }
 
 pub fn Game.release(edit self, id: Id) {
+  claim every other, fly in old @book {
+    @book[other].is_released
+      == (fly.is_released or (other == id and not fly.is_wild() and not @light_table.has(id)))
+  }
+
   if @can_release(id) { @book[id].is_released = true }
 }
 
 pub fn Game.call_back(edit self, id: Id) {
+  claim every other, fly in old @book {
+    @book[other].is_released == (fly.is_released and other != id)
+  }
+
   if id < @book.size { @book[id].is_released = false }
 }
 
@@ -251,6 +260,13 @@ pub fn Game.show(edit self, id: Id) -> Bool {
     == (is_at_home(id, old @book)
       and judge(fold(grow(old @book[id].genome, old @book[id].diet)), emblem).is_accepted())
   claim if result { @gallery == old @gallery + [id] } else { identical(self, old self) }
+
+  // The next collector's gift joins the book, since their emblem can't be bred without it.
+  claim if result and commission(@gallery.size).gift is some(gift) {
+    @book == old @book + [Damselfly { name: gift.name, genome: gift.genome, diet: gift.diet }]
+  } else {
+    @book == old @book
+  }
 
   if not is_at_home(id, @book) { return false }
   wanted = commission(@gallery.size).emblem.picture()

@@ -1,8 +1,9 @@
+import json
 import test_tabs { BrowserTab, css, role }
 import ../rules/collectors { regulars }
 import ../rules/critique { critique }
 import ../rules/game { Game }
-import ../rules/samples { feed_for_amber, game_with_moon_nymph }
+import ../rules/samples { feed_for_amber, game_with_moon_nymph, game_with_one_emblem }
 import ../rules/shape { point }
 import ../steps { on_table, open_game, saved_game }
 
@@ -94,4 +95,23 @@ test "the right genes are refused if the nymph went hungry" {
 
   tab.press("escape")
   expect tab.is_visible("Request 1 of 8")
+}
+
+test "a tab that missed another's success shows the verdict of the collector who's there now" {
+  tab = winner_in_pond()
+  tab.store(:local, "game", json.encode(game_with_one_emblem()), is_heard: false)
+  tab.click("Show Saffron to the collector")
+  expect tab.texts(css(".visit .eyebrow")) == ["Captain Ferris"]
+  expect tab.is_visible("Keep breeding") and saved_game(tab).gallery == [5]
+}
+
+test "a tab that missed a release doesn't promise a window to a damselfly that has gone" {
+  tab = winner_in_pond()
+  var game = saved_game(tab)
+  game.choose(0)
+  game.choose(1)
+  game.release(5)
+  tab.store(:local, "game", json.encode(game), is_heard: false)
+  tab.click("Show Saffron to the collector")
+  expect tab.count(css(".visit")) == 0 and saved_game(tab) == game
 }
