@@ -5,6 +5,7 @@ import widgets/tabs
 import widgets/toasts
 import widgets/tooltips
 import ./rules/coaching { next_step }
+import ./rules/game { Game, lay_eggs }
 import ./studio { Room }
 import ./views/collector { Collector }
 import ./views/field_guide { FieldGuide }
@@ -12,6 +13,11 @@ import ./views/gallery { Gallery }
 import ./views/light_table { LightTable }
 import ./views/pond { Pond }
 import ./views/visit { Visit }
+
+// Every clutch hatches from eggs whose coins were tossed for it.
+claim before Game.pair(_, eggs) {
+  any lay_eggs() returned laid { eggs == laid }
+}
 
 view Page() {
   var is_guide_open = false

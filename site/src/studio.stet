@@ -2,10 +2,9 @@
 import storage
 import widgets/dialog
 import widgets/toasts
-import ./rules/breeding { toss_coins }
 import ./rules/commissions { commission }
 import ./rules/damselfly { Damselfly, Id }
-import ./rules/game { Game, clutch_size }
+import ./rules/game { Game, lay_eggs }
 import ./rules/genes { Genome }
 import ./rules/pigment { Pigment }
 import ./rules/saving { read_save }
@@ -60,7 +59,7 @@ pub action pair() {
     }
   }
 
-  eggs = List.filled_by(clutch_size, _ => toss_coins())
+  eggs = lay_eggs()
   @saved.change(it => it.pair(eggs))
   @room = :pond
   watch(0)

@@ -1,10 +1,9 @@
 // A simple player, who checks that the game can be won, and that it takes neither one step nor
 // ages.
 import json
-import ./breeding { toss_coins }
 import ./collectors { Emblem, regulars }
 import ./commissions { commission }
-import ./game { Game, clutch_size }
+import ./game { Game, clutch_size, lay_eggs }
 import ./genes { Genome }
 import ./pigment { Pigment }
 import ./saving { read_save }
@@ -34,7 +33,7 @@ fn choose_pair(edit game: Game, recipe: Genome) {
 // Breeds one clutch, raises its best two nymphs, and says whether the collector took one.
 fn try_a_clutch(edit game: Game, emblem: Emblem) -> Bool {
   choose_pair(edit game, emblem.genome)
-  game.pair(List.filled_by(clutch_size, _ => toss_coins()))
+  game.pair(lay_eggs())
   nymphs = (game.pond else panic("they didn't lay")).nymphs
   places = List.filled_by(clutch_size, place => place)
   for place in places.sorted_by(it => -merit(nymphs[it].genome, emblem.genome))[..2] {

@@ -1,6 +1,6 @@
 // A whole game: the stud book, the light table, the pond and the gallery.
 import json { Json }
-import ./breeding { Luck, cross, is_child_of }
+import ./breeding { Luck, cross, is_child_of, toss_coins }
 import ./commissions { commission }
 import ./damselfly { Damselfly, Id, Parents }
 import ./genes { Genome }
@@ -13,6 +13,13 @@ import ./wild { founders }
 import ./wings { grow }
 
 pub const clutch_size = 8
+
+pub fn lay_eggs() -> List<Luck> {
+  claim result.size == 8 and toss_coins.calls.size == 8
+  claim every i, call in toss_coins.calls { call.result == result[i] }
+
+  List.filled_by(clutch_size, _ => toss_coins())
+}
 
 // Once a nymph has emerged, `adult` says which damselfly it became.
 pub data Nymph is Json { genome: Genome, diet: Diet = Diet {}, adult: Id? = none }

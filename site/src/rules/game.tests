@@ -1,4 +1,3 @@
-import ./breeding { toss_coins }
 import ./samples { egg, feed_for_amber, game_with_moon_nymph, game_with_one_emblem }
 
 test "the first emblem can be bred in two generations, and then the next collector brings a gift" {
@@ -63,7 +62,7 @@ test "any game reads back as it was saved" (moves: List<Move>) {
   for move in moves {
     match move {
       :choose(id) => game.choose(id)
-      :pair => game.pair(List.filled_by(clutch_size, _ => toss_coins()))
+      :pair => game.pair(lay_eggs())
       :feed(place, meal) => _ = game.feed(place, meal)
       :emerge(place) => _ = game.emerge(place)
       :release(id) => game.release(id)
