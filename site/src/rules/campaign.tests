@@ -50,9 +50,10 @@ fn try_a_clutch(edit game: Game, emblem: Emblem) -> Bool {
 // Satisfies this many collectors in turn, and returns how many clutches each took, giving up at 30.
 pub fn play(edit game: Game, collectors: Size) -> List<Int> {
   var needed = List<Int>()
-  for number in 0..collectors {
+  for _ in 0..collectors {
+    emblem = commission(game.gallery.size).emblem
     var clutches = 1
-    while clutches < 30 and not try_a_clutch(edit game, commission(number).emblem) { clutches += 1 }
+    while clutches < 30 and not try_a_clutch(edit game, emblem) { clutches += 1 }
     needed.push(clutches)
   }
 

@@ -45,3 +45,11 @@ pub fn game_with_one_emblem() -> Game {
   expect game.emerge(0) == 5 and game.show(5)
   game
 }
+
+// Saffron is one meal short, so her picture is accepted, but can be told from the emblem.
+pub fn game_with_pale_winner() -> Game {
+  var game = game_with_moon_nymph()
+  for meal in [Pigment.azure, :azure, :gold, :gold] { expect game.feed(0, meal) }
+  expect game.emerge(0) == 5
+  game
+}

@@ -1,7 +1,8 @@
 import test_tabs { css, wait }
+import ../paint/pixels { expect_portrait }
 import ../rules/campaign { play }
 import ../rules/game { Game }
-import ../rules/samples { game_with_one_emblem }
+import ../rules/samples { game_with_one_emblem, game_with_pale_winner }
 import ../steps { on_table, open_game }
 
 with test_tabs
@@ -32,6 +33,22 @@ test "a finished emblem lights a window, and its picture can be saved" {
 
   saved = tab.downloads()[0]
   expect saved.name == "Saffron.png" and saved.body[1..].starts_with("PNG")
+}
+
+test "each window shows the wings of the damselfly that won it" {
+  set_time_limit(120s)
+  var game = game_with_pale_winner()
+  expect game.show(5)
+  _ = play(edit game, 2)
+  tab = open_game(game)
+  tab.click("Gallery")
+  expect game.gallery.size == 3
+  for number, id in game.gallery {
+    fly = game.book[id]
+    canvas = css("li:nth-child({number + 1}) canvas")
+    expect tab.name_of(canvas) == "{fly.name}'s picture"
+    expect_portrait(tab, canvas, fly.wings())
+  }
 }
 
 fn finished_game() -> Game {

@@ -1,5 +1,6 @@
 import json
 import test_tabs { BrowserTab, css, open_tab, role, wait }
+import ../paint/pixels { expect_folded_specimen }
 import ../rules/breeding { is_child_of }
 import ../rules/game { Game }
 import ../rules/pigment { Diet }
@@ -91,6 +92,7 @@ test "a double click raises one adult, who folds its wings and joins the light t
   expect tab.is_visible("Saffron has emerged") and tab.is_visible("Generation 2, raised on 1 gold.")
   wait(4s)
   expect tab.is_visible(role(:img, "Saffron, with wings folded"))
+  expect_folded_specimen(tab, "Saffron", saved_game(tab).book[5].wings())
   tab.click("Go to the light table")
   expect on_table(tab) == ["Saffron", "Wren"] and saved_game(tab).book.size == 6
   expect tab.is_visible("Generation 2, of Opal and Wren")

@@ -1,9 +1,12 @@
 import json
 import test_tabs { BrowserTab, css, role }
+import ../paint/pixels { expect_portrait }
 import ../rules/collectors { regulars }
 import ../rules/critique { critique }
 import ../rules/game { Game }
-import ../rules/samples { feed_for_amber, game_with_moon_nymph, game_with_one_emblem }
+import ../rules/samples {
+  feed_for_amber, game_with_moon_nymph, game_with_one_emblem, game_with_pale_winner,
+}
 import ../rules/shape { point }
 import ../steps { on_table, open_game, saved_game }
 
@@ -56,6 +59,25 @@ test "the collector refuses an orb, says why, and dots just the places that miss
   expect not is_dotted(tab, 10.0, -90.0)
   tab.click("Keep breeding")
   expect tab.is_visible("Request 1 of 8") and not tab.is_visible(role(:dialog))
+}
+
+test "a refusal sets this collector's emblem beside the damselfly's own picture" {
+  game = game_with_one_emblem()
+  tab = open_game(game)
+  tab.click("Show Marina to the collector")
+  tab.click("Dot the places that miss")
+  expect tab.texts(css("figcaption")) == ["The emblem", "Marina"]
+  expect_portrait(tab, css("figure:first-child canvas"), regulars[1].emblem.wings())
+  expect_portrait(tab, css("figure:last-child canvas"), game.book[6].wings())
+}
+
+test "an acceptance shows the damselfly's own picture and the gift's, and not the emblem" {
+  tab = open_game(game_with_pale_winner())
+  tab.click("Pond")
+  tab.click("Show Saffron to the collector")
+  book = saved_game(tab).book
+  expect_portrait(tab, role(:img, "What's shown"), book[5].wings())
+  expect_portrait(tab, css(".gift canvas"), book[6].wings())
 }
 
 fn winner_in_pond() -> BrowserTab {
