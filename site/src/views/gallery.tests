@@ -1,9 +1,10 @@
-import test_tabs { css, wait }
+import test_tabs { css }
 import ../paint/pixels { expect_portrait }
 import ../rules/campaign { play }
 import ../rules/game { Game }
 import ../rules/samples { game_with_one_emblem, game_with_pale_winner }
 import ../steps { on_table, open_game }
+import ./save_button { expect_download }
 
 with test_tabs
 
@@ -21,18 +22,7 @@ test "a finished emblem lights a window, and its picture can be saved" {
   expect tab.texts(css("li h3, li small"))
     == ["A green moon on amber", "Saffron, generation 2", "Odile, the lamplighter"]
   expect tab.texts(css(".unlit")) == ["2", "3", "4", "5", "6", "7", "8"]
-  tab.click("Save a picture of Saffron")
-
-  // The browser encodes the picture in real time, between real frames, and the test's clock doesn't
-  // wait for that. Taking a screenshot does make a real frame.
-  for _ in 0..200 {
-    if not tab.downloads().is_empty() { break }
-    tab.screenshot("saving")
-    wait(200ms)
-  }
-
-  saved = tab.downloads()[0]
-  expect saved.name == "Saffron.png" and saved.body[1..].starts_with("PNG")
+  expect_download(tab, game_with_one_emblem().book[5])
 }
 
 test "each window shows the wings of the damselfly that won it" {
