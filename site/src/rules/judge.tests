@@ -1,9 +1,11 @@
 import ./cut { heart_of_wing }
 import ./genes { Genome, gene }
+import ./picture { fold }
 import ./pattern { Pattern }
 import ./pigment { Diet }
 import ./shape
-import ./samples { on_amber, picture_of }
+import ./samples { on_amber, picture_of, well_fed }
+import ./wings { Wings, grow }
 
 fn verdict_on(shown: Picture) -> Verdict { judge(shown, picture_of(on_amber(:moon))) }
 
@@ -43,4 +45,28 @@ test "a single step of lean is noticed" {
   var tipped = on_amber(:moon)
   tipped.front.lean = gene(:upright, :right)
   expect not verdict_on(picture_of(tipped)).is_accepted()
+}
+
+test "the likeness is the share of marks that are kept, over the spots where either has a wing" (
+  genome: Genome,
+  diet: Diet,
+) {
+  set_time_limit(120s)
+  (shown, wanted) = (grow(genome, diet), grow(on_amber(:moon, lean: :left), well_fed))
+  (seen, emblem) = (fold(shown), fold(wanted))
+  var marks = 0, kept = 0
+  for i, spot in spots {
+    if not has_wing_at(shown, spot) and not has_wing_at(wanted, spot) { continue }
+    gap = seen.lights[i].distance(emblem.lights[i])
+    marks += 120
+    kept += if gap <= 26 { 120 } else { max(120 - gap, 0) }
+  }
+
+  expect judge(seen, emblem).likeness == 100 * kept / marks
+}
+
+fn has_wing_at(wings: Wings, spot: shape.Point) -> Bool {
+  [wings.front.left, wings.front.right, wings.back.left, wings.back.right].any(
+    it => it.covers(spot)
+  )
 }

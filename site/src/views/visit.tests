@@ -1,9 +1,12 @@
 import json
 import test_tabs { BrowserTab, css, role }
-import ../paint/pixels { expect_portrait }
+import ../paint/pixels { expect_portrait, find_canvas }
+import ../rules/campaign { play }
 import ../rules/collectors { regulars }
 import ../rules/critique { critique }
 import ../rules/game { Game }
+import ../rules/light { Light }
+import ../rules/picture { spots }
 import ../rules/samples {
   feed_for_amber, game_with_moon_nymph, game_with_one_emblem, game_with_pale_winner,
 }
@@ -61,6 +64,33 @@ test "the collector refuses an orb, says why, and dots just the places that miss
   expect tab.is_visible("Request 1 of 8") and not tab.is_visible(role(:dialog))
 }
 
+test "every spot that misses has a dot, and the others are left as they were" {
+  set_time_limit(120s)
+  tab = open_game(Game())
+  tab.click("Show Marigold to the collector")
+  canvas = find_canvas(tab, role(:img, "What's shown"), -68.0, 132.0)
+  opinion = critique(Game().book[1], regulars[0])
+  var others = List<(Size, Light)>()
+  for i, spot in spots {
+    if opinion.remarks.any(pin => pin.spot.distance(spot) < 5.5) { continue }
+    if opinion.verdict.misses.has(i) {
+      expect canvas.color_at(spot) == Light { red: 35, green: 28, blue: 43 }
+    } else if i % 7 == 0 {
+      others.push((i, canvas.color_at(spot)))
+    }
+  }
+
+  tab.click("Dot the places that miss")
+  for (i, color) in others { expect canvas.color_at(spots[i]) == color }
+}
+
+test reaction {
+  49 => "“Lovely, but it isn't my emblem.”"
+  50 => "“I can see something of it.”"
+  79 => "“I can see something of it.”"
+  80 => "“Oh, that's close.”"
+}
+
 test "a refusal sets this collector's emblem beside the damselfly's own picture" {
   game = game_with_one_emblem()
   tab = open_game(game)
@@ -97,6 +127,18 @@ test "the right picture delights the collector, and the next one arrives with a 
   tab.click("Meet the next collector")
   expect tab.is_visible("Request 2 of 8") and tab.is_visible("A red sun on a blue sea")
   expect on_table(tab) == ["Saffron", "Marina"] and not tab.is_checked("Show the recipe")
+}
+
+test "a later collector thanks the player in their own words, and the next brings their own gift" {
+  var game = game_with_one_emblem()
+  _ = play(edit game, 1)
+
+  // This takes the second window back, so that its winner can be shown again.
+  winner = game.gallery[1]
+  tab = open_game(json.decode<Game>(json.encode(game).replace("[5,{winner}]", "[5]")))
+  tab.click("Show {game.book[winner].name} to the collector")
+  expect tab.is_visible("“I can almost smell the salt.”")
+  expect tab.is_visible("The next collector has brought you a wild damselfly, Valentine.")
 }
 
 test "a reload during the verdict keeps the success, and it can't be claimed twice" {
