@@ -5,6 +5,8 @@ import test_tabs { BrowserTab, role, wait }
 import ../rules/collectors { regulars }
 import ../rules/game { Game }
 import ../rules/genes { Genome, both, gene, wing_genes }
+import ../rules/pattern { Pattern }
+import ../rules/pigment { Diet, Pigment }
 import ../rules/samples { game_with_moon_nymph, game_with_one_emblem }
 import ../steps { open_game, saved_game }
 import ../rules/wings { grow }
@@ -67,4 +69,16 @@ test "the emblem on show is the one that's judged against, and it changes with t
   expect_portrait(tab, role(:img, "The emblem"), regulars[0].emblem.wings())
   tab.store(:local, "game", json.encode(game_with_one_emblem()))
   expect_portrait(tab, role(:img, "The emblem"), regulars[1].emblem.wings())
+}
+
+test "the field guide shows each pattern under its own name" {
+  set_time_limit(120s)
+  tab = open_game(Game())
+  tab.click("Field guide")
+  for pattern in Pattern.all {
+    genes =
+      wing_genes(both(pattern), both(if pattern.is_figure { Pigment.rose } else { Pigment.azure }))
+    wings = grow(Genome { front: genes, back: genes }, Diet {})
+    expect_portrait(tab, role(:img, "The {pattern.name} pattern"), wings)
+  }
 }

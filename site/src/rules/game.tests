@@ -27,6 +27,13 @@ test "a nymph eats only the pigments that it has a gene for, even a single copy"
   expect game.swimming(0)?.diet == Diet { rose: 1 } and game.swimming(1)?.diet == Diet {}
 }
 
+test "only a fed nymph that's still swimming would be missed at the next pairing" {
+  var game = game_with_moon_nymph()
+  expect not game.has_fed_nymph()
+  expect game.feed(0, :gold) and game.has_fed_nymph()
+  expect game.emerge(0) == 5 and not game.has_fed_nymph()
+}
+
 test "meals aren't inherited" {
   var game = Game()
   game.pair([egg(true)])

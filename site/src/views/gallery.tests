@@ -16,13 +16,15 @@ test "a new gallery has eight dark windows" {
 
 test "a finished emblem lights a window, and its picture can be saved" {
   set_time_limit(120s)
-  tab = open_game(game_with_one_emblem())
+  var game = game_with_pale_winner()
+  expect game.show(5)
+  tab = open_game(game)
   tab.click("Gallery")
   expect tab.is_visible("You've bred 1 emblem for collectors.")
   expect tab.texts(css("li h3, li small"))
     == ["A green moon on amber", "Saffron, generation 2", "Odile, the lamplighter"]
   expect tab.texts(css(".unlit")) == ["2", "3", "4", "5", "6", "7", "8"]
-  expect_download(tab, game_with_one_emblem().book[5])
+  expect_download(tab, game.book[5])
 }
 
 test "each window shows the wings of the damselfly that won it" {

@@ -1,7 +1,7 @@
 import test_tabs { css, open_tab }
 import ../rules/campaign { play }
 import ../rules/game { Game }
-import ../rules/samples { game_with_moon_nymph }
+import ../rules/samples { game_with_moon_nymph, game_with_one_emblem }
 import ../steps { genes_in, on_table, open_game }
 
 with test_tabs
@@ -71,6 +71,20 @@ test "the forecast gives the chance of a nymph that has it all" {
   // Both hide a moon, so a quarter of their nymphs show one, and they have the rest twice over.
   tab = open_game(game_with_moon_nymph())
   expect tab.texts(css(".pairing p")) == ["Each nymph has a 1 in 4 chance of all six traits."]
+}
+
+test "the recipe gives the genes and meals of the emblem that's open" {
+  tab = open_game(game_with_one_emblem())
+  tab.click("Show the recipe")
+  expect tab.is_visible("Feed the nymph 1 azure, 2 rose and 2 gold.")
+  expect genes_in(tab, ".recipe") == [
+    "Front pattern: orb, twice.",
+    "Front tint: rose mixed with gold.",
+    "Front lean: upright, twice.",
+    "Back pattern: tide, twice.",
+    "Back tint: azure, twice.",
+    "Back lean: upright, twice.",
+  ]
 }
 
 test "closing the recipe hides every hint" {

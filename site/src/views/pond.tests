@@ -90,6 +90,7 @@ test "a double click raises one adult, who folds its wings and joins the light t
   tab.click(pollen)
   tab.double_click("Let it emerge")
   expect tab.is_visible("Saffron has emerged") and tab.is_visible("Generation 2, raised on 1 gold.")
+  expect genes_in(tab, ".care")[1].starts_with("Front tint: azure, twice.")
   wait(4s)
   expect tab.is_visible(role(:img, "Saffron, with wings folded"))
   expect_folded_specimen(tab, "Saffron", saved_game(tab).book[5].wings())
