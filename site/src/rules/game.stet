@@ -1,4 +1,6 @@
 // A whole game: the stud book, the light table, the pond and the gallery.
+must only panic explicitly
+
 import json { Json }
 import ./breeding { Luck, cross, is_child_of, toss_coins }
 import ./commissions { commission }
@@ -51,7 +53,7 @@ pub type Game {
       and (every nymph in clutch.nymphs { descends(nymph.genome, clutch.parents, @book) })
   }
   // Parents come before their young, so no damselfly is its own ancestor.
-  claim every id, fly in @book { follows_parents(fly, id, @book) }
+  claim every id, fly in @book { follows_parents(fly, id, @book) and fly.generation <= id }
   // A nymph that has emerged is an adult in the book, and no other nymph is that adult.
   claim if @pond is some(clutch) {
     every nymph in clutch.nymphs {

@@ -12,6 +12,19 @@ test "a gallery is read only if each window's own collector accepts its damselfl
   expect json.try_decode<Game>(forged) is not none and read_save(forged) is none
 }
 
+// The views look up these numbers in the book, and would panic at one that's past its end.
+test "a save of seven damselflies is refused if any one of its numbers is changed to 7" {
+  saved = json.encode(game_with_one_emblem())
+  var tried = 0
+  for at, byte in saved.bytes {
+    if not byte.is_digit() { continue }
+    expect read_save("{saved[..at]}7{saved[at + 1..]}") is none
+    tried += 1
+  }
+
+  expect tried > 40
+}
+
 test "a save from the first release is read, though its winner was one meal short of the recipe" {
   game = read_save(first_release.utf8_lossy()) else panic("it was refused")
   expect game.gallery == [5] and game.book[5].diet == Diet { azure: 2, gold: 2 }
