@@ -21,21 +21,43 @@ The front wings and the back wings each have three genes. One *pattern* hides an
 
 ### Proved
 
-- **Overlapping panes only remove light.** At every spot, the folded picture is what's left of the lamp after the four panes, and in each of red, green and blue it's no brighter than any one of them.
-- **The picture comes from the actual wings.** The only way to make a picture is to fold wings, and the only way to make wings is to grow them from genes and meals. A damselfly is judged on the wings that its own genes and meals grow. Which glass those put at each spot is only tested.
-- **Each offspring has exactly one copy of every gene from each parent.** That holds for every nymph and every bred adult in a game, and every child that the rule allows can hatch. That the coins are fair is only tested.
-- **Collectors judge the folded picture alone.** The judge is given two pictures and nothing else, and compares them at a fixed grid of spots. It lists a spot exactly when red, green or blue is off by more than 26 of 255 there, and a damselfly is accepted exactly when no spot is listed. The likeness is 100% only then.
-- **A meal goes to one nymph and one pigment,** and never lightens the stain that a tint gene makes. An adult's genes and meals never change.
+- **Overlapping panes only remove light.** At every spot, the folded picture is the lamp's light multiplied by the glass of the four panes, and in each of red, green and blue it's no brighter than any one of them.
+- **The picture comes from the actual wings.** The only way to make a picture is to fold wings, and the only way to make wings is to grow them from genes and meals. Each pair has the dominant pattern and the summed lean of its own genes. In every shard its two wings hold the stain of both copies of the tint gene and no more, and both copies darken the picture wherever the pattern lies.
+- **Each offspring has exactly one copy of every gene from each parent.** That holds for every nymph and every bred adult in a game, and every child that the rule allows can hatch. A clutch has eight eggs, and each copy in each egg is chosen by its own draw between two numbers.
+- **Collectors judge the folded picture alone.** The judge is given two pictures and nothing else, and compares them at a fixed grid of spots. It lists a spot exactly when red, green or blue is off by more than 26 of 255 there, and a damselfly is accepted exactly when no spot is listed. The likeness is 100% only then. A damselfly is judged on the wings that its own genes and meals grow.
+- **The recipe works.** A damselfly that shows an emblem's patterns, tints and leans, and ate its meals, is accepted, whatever genes it hides.
+- **Every window in the gallery was earned** by a damselfly that its collector accepts, and stays lit until you start over. The next collector's gift joins your stock as it's lit.
+- **A meal goes to one nymph and one pigment,** and never lightens the stain that a tint gene makes. A nymph eats it exactly when it has had fewer than five and has a gene for that pigment. Nymphs hatch unfed, and each emerges at most once, as an adult with its own genes, meals and parents. Those never change.
 - **A wild damselfly can't be released,** and the light table always has two different ones on it.
+
+### Where the proofs stop
+
+- They're about calls that return. No move can overflow or index out of range in game.stet, but nothing proves that the geometry, the judge or a view never panics.
+- They take as given the outlines of the shards and patterns, which of those a spot is inside, the color of unstained glass, and the color that a diet gives one copy of a tint. Those are only tested.
+- They say nothing of what's drawn, and they trust the browser's random numbers to be even.
+- That the page pairs only with eggs from those draws rests on Stet's model of a page, which is experimental.
+
+### Checked as a save is read
+
+A save gives a new game if it can't be read, or if any of these is false. Its text is then set aside under `game.unread`. Every move is proved to keep them true.
+
+- Each bred damselfly and nymph has its parents' genes. A damselfly comes after its parents in the stud book, and is of the next generation.
+- Each nymph that has emerged is its own adult in the book.
+- No wild damselfly is released, and the two on the light table are at home.
+- Each window's collector accepts its damselfly. One that followed the recipe needs no folding, and any other takes about 15 ms as the page opens. **So changing an emblem, the glass or the judge can cost players their saves.** rules/saving.tests notices a change to the first forty emblems' pictures.
+
+The wild damselflies in a save aren't compared with the real ones, so a careful forger can still cheat.
 
 ### Only tested
 
-- The canvas shows the picture that's judged. It's drawn by multiplying the four panes together, and tests compare its pixels with the rules, away from the veins.
+- The canvas shows the picture that's judged. Tests compare pixels with the rules, away from the veins, for the light table both spread and folded, the perches, the emblem, a nymph's wing pads, a new adult, both verdicts, the gallery, the field guide and the downloaded file.
 - A collector's words, dots, pins and percentage, and the pigments that they blame.
+- The grid of spots covers a wing at every angle that it can rest at.
+- The six marks on a gene card agree with the recipe that's proved to work.
 - The odds at the light table, which are compared with hatching all 4,096 possible eggs.
-- The wild stock has every gene that the open emblem needs, for the first 200 collectors.
+- The wild stock has every gene that the open emblem needs, and its meals can be fed, for the first 200 collectors.
 - The eight regulars' emblems each need feeding, and no child of two wild damselflies has all their traits. A simple simulated player wins each in 2 to 12 clutches.
-- Saving, two tabs at once, a damaged or forged save, a phone's width, and the rest of the page.
+- Saving, reading a save from the first release, two tabs at once, a tab that missed another's save, a phone's width, and the rest of the page.
 
 ## Where the brief was silent
 
@@ -44,7 +66,7 @@ The front wings and the back wings each have three genes. One *pattern* hides an
 - Meals aren't inherited, and a nymph can't be fed a pigment that it has no gene for.
 - A collector takes a portrait and leaves you the damselfly. Each regular after the first brings a wild one, with a gene that their emblem needs.
 - Every emblem is the folded picture of an imagined damselfly, so real wings can make it. Travelers ask for no new genes, so a well-stocked breeder may meet one in a single clutch.
-- A save that can't be read, or that breaks the rule of inheritance, gives a new game.
+- A save that fails the checks above gives a new game. One whose nymph ate a pigment that it has no gene for is kept, since the first release could save that from two tabs, and the meal does nothing to its wings.
 
 ## The code
 
