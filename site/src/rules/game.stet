@@ -79,6 +79,8 @@ pub type Game {
     if is_earned(old @gallery, old @book) { is_earned(@gallery, @book) }
   }
   claim every method { @gallery.starts_with(old @gallery) }
+  // Only three moves touch the nymphs, and none feeds one a pigment that it has no gene for.
+  claim every method except [pair, feed, emerge] { @pond == old @pond }
   claim every method {
     if wastes_no_meal(old @pond) { wastes_no_meal(@pond) }
   }
