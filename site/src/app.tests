@@ -1,5 +1,5 @@
 import json
-import test_tabs { BrowserTab, css, open_blank_tab, role, wait }
+import test_tabs { BrowserTab, css, open_blank_tab, open_tab, role, wait }
 import ./rules/game { Game }
 import ./rules/samples { game_with_one_emblem }
 import ./steps { on_table, open_game, saved_game }
@@ -50,6 +50,13 @@ test "the field guide lists the patterns by dominance, and what the tints mix to
   expect tab.texts(css(".tints .name")) == ["blue", "violet", "green", "pink", "red", "amber"]
   tab.press("escape")
   expect not tab.is_visible(role(:dialog))
+}
+
+// A test can't kill its browser, but `:unsent` is the one area that's promised to outlast that.
+test "a move is saved where a crash of the browser can't undo it" {
+  tab = open_tab("/")
+  tab.click("Choose Ember")
+  expect tab.stored(:unsent, "game") is some(text) and json.decode<Game>(text).light_table.has(2)
 }
 
 test "a damaged save gives a new game" {
