@@ -15,7 +15,7 @@ It's written in Stet, whose pages are experimental, and it has been tried only i
 2. In the **pond**, pick from their eight nymphs. Feed one up to five meals to deepen its tints, and let it emerge.
 3. **Show the collector**, who either dots the places that miss and says why, or lights a window in your **gallery**.
 
-The front wings and the back wings each have three genes. One *pattern* hides another, *tints* mix, and *leans*, which set the angle at which the folded wings rest, add up. The field guide shows them all. If you'd rather not work an emblem out by eye, "Show the recipe" gives its genes and meals, and marks your stock against them. The game is saved in the browser as you go.
+The front wings and the back wings each have three genes. One *pattern* hides another, *tints* mix, and *leans*, which set the angle at which the folded wings rest, add up. The field guide shows them all. If you'd rather not work an emblem out by eye, "Show the recipe" gives its genes and meals, and marks your stock against them. The game is saved in the browser as you go, where it outlasts a crash.
 
 ## The rules that it keeps
 

@@ -2,7 +2,7 @@ import json
 import test_tabs { BrowserTab, css, open_blank_tab, open_tab, role, wait }
 import ./rules/game { Game }
 import ./rules/samples { game_with_one_emblem }
-import ./steps { on_table, open_game, saved_game }
+import ./steps { on_table, open_game, open_save, saved_game }
 
 with test_tabs
 
@@ -59,29 +59,44 @@ test "a move is saved where a crash of the browser can't undo it" {
   expect tab.stored(:unsent, "game") is some(text) and json.decode<Game>(text).light_table.has(2)
 }
 
-test "a damaged save gives a new game" {
+test "a game that an earlier release saved is played on from, and stays there for a rollback" {
+  earlier = json.encode(game_with_one_emblem())
   tab = open_blank_tab()
-  tab.store(:local, "game", `{"book": [], "light_table": {"left": 0, "right": 1, "older": "left"}}`)
+  tab.store(:local, "game", earlier)
   tab.visit("/")
+  expect on_table(tab) == ["Saffron", "Marina"]
+  tab.click("Choose Ember")
+  tab.reload()
+  expect on_table(tab) == ["Ember", "Marina"] and saved_game(tab).gallery == [5]
+  expect tab.stored(:local, "game") == earlier
+}
+
+test "starting over doesn't bring back an earlier release's game" {
+  tab = open_blank_tab()
+  tab.store(:local, "game", json.encode(game_with_one_emblem()))
+  tab.visit("/")
+  for control in ["Gallery", "Start over", "Let them all go"] { tab.click(control) }
+  tab.reload()
+  expect tab.is_visible("Request 1 of 8")
+}
+
+test "a damaged save gives a new game" {
+  tab = open_save(`{"book": [], "light_table": {"left": 0, "right": 1, "older": "left"}}`)
   expect on_table(tab) == ["Selene", "Marigold"]
 }
 
 test "a save whose nymph became a missing damselfly gives a new game, with a pond that opens" {
-  tab = open_blank_tab()
-  tab.store(:local, "game", json.encode(game_with_one_emblem()).replace(`"adult":5`, `"adult":99`))
-  tab.visit("/")
+  tab = open_save(json.encode(game_with_one_emblem()).replace(`"adult":5`, `"adult":99`))
   tab.click("Pond")
   expect tab.is_visible("The pond is still") and tab.is_visible("Request 1 of 8")
 }
 
 test "a save whose gallery wasn't earned gives a new game, and its text is set aside" {
   forged = json.encode(Game()).replace(`"gallery":[]`, `"gallery":[0,0,0]`)
-  tab = open_blank_tab()
-  tab.store(:local, "game", forged)
-  tab.visit("/")
+  tab = open_save(forged)
   expect tab.is_visible("Request 1 of 8")
   tab.click("Choose Ember")
-  expect saved_game(tab).gallery == [] and tab.stored(:local, "game.unread") == forged
+  expect saved_game(tab).gallery == [] and tab.stored(:unsent, "game.unread") == forged
 }
 
 test "every room fits a phone" {

@@ -3,18 +3,23 @@ import json
 import test_tabs { BrowserTab, css, open_blank_tab }
 import ./rules/game { Game }
 
-pub fn open_game(game: Game) -> BrowserTab {
+pub fn open_game(game: Game) -> BrowserTab { open_save(json.encode(game)) }
+
+pub fn open_save(text: Str) -> BrowserTab {
   tab = open_blank_tab()
-  tab.store(:local, "game", json.encode(game))
 
   // A test has to paint every frame that it waits through.
   tab.set_frame_rate(5)
+
+  // Only an open page can store in `:unsent`.
   tab.visit("/")
+  tab.store(:unsent, "game", text, is_heard: false)
+  tab.reload()
   tab
 }
 
 pub fn saved_game(tab: BrowserTab) -> Game {
-  json.decode<Game>(tab.stored(:local, "game") else panic("nothing is saved"))
+  json.decode<Game>(tab.stored(:unsent, "game") else panic("nothing is saved"))
 }
 
 pub fn on_table(tab: BrowserTab) -> List<Text> { tab.texts(css(".label h2")) }

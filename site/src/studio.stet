@@ -25,7 +25,10 @@ pub data Showing { fly: Damselfly, collector: Size }
 
 pub var showing: Showing? = none
 
-live saved = storage.slot("game", Game(), from_text: read_save)
+// `:unsent` is the area that outlasts a crash of the browser. Earlier releases saved in `:local`,
+// and a game that's there is played on from until the first move is saved.
+live earlier_save = storage.slot("game", Game(), from_text: read_save)
+live saved = storage.slot("game", @earlier_save.value, from_text: read_save, area: :unsent)
 
 pub live game = @saved.value
 pub live request = commission(@game.gallery.size)

@@ -67,7 +67,7 @@ test "a nymph's wing pads are the panes that it would emerge with" {
 test "the emblem on show is the one that's judged against, and it changes with the collector" {
   tab = open_game(Game())
   expect_portrait(tab, role(:img, "The emblem"), regulars[0].emblem.wings())
-  tab.store(:local, "game", json.encode(game_with_one_emblem()))
+  tab.store(:unsent, "game", json.encode(game_with_one_emblem()))
   expect_portrait(tab, role(:img, "The emblem"), regulars[1].emblem.wings())
 }
 

@@ -128,7 +128,7 @@ test "a tab that missed a new clutch can't feed its nymph a pigment that it has 
   tab = open_game(game)
   tab.click("Pond")
   game.pair([egg(false)])
-  tab.store(:local, "game", json.encode(game), is_heard: false)
+  tab.store(:unsent, "game", json.encode(game), is_heard: false)
   tab.click("Feed bloodworm, for rose")
   expect saved_game(tab) == game and tab.is_disabled("Feed bloodworm, for rose")
 }

@@ -163,7 +163,7 @@ test "the right genes are refused if the nymph went hungry" {
 
 test "a tab that missed another's success shows the verdict of the collector who's there now" {
   tab = winner_in_pond()
-  tab.store(:local, "game", json.encode(game_with_one_emblem()), is_heard: false)
+  tab.store(:unsent, "game", json.encode(game_with_one_emblem()), is_heard: false)
   tab.click("Show Saffron to the collector")
   expect tab.texts(css(".visit .eyebrow")) == ["Captain Ferris"]
   expect tab.is_visible("Keep breeding") and saved_game(tab).gallery == [5]
@@ -175,7 +175,7 @@ test "a tab that missed a release doesn't promise a window to a damselfly that h
   game.choose(0)
   game.choose(1)
   game.release(5)
-  tab.store(:local, "game", json.encode(game), is_heard: false)
+  tab.store(:unsent, "game", json.encode(game), is_heard: false)
   tab.click("Show Saffron to the collector")
   expect tab.count(css(".visit")) == 0 and saved_game(tab) == game
 }
