@@ -99,6 +99,15 @@ test "a save whose gallery wasn't earned gives a new game, and its text is set a
   expect saved_game(tab).gallery == [] and tab.stored(:unsent, "game.unread") == forged
 }
 
+const lost_save = css(".alert", showing: "couldn't be read")
+
+test "a player whose save can't be read is told, before a move replaces it" {
+  tab = open_save(json.encode(game_with_one_emblem()).replace(`"gallery":[5]`, `"gallery":[4]`))
+  expect tab.is_visible("Request 1 of 8") and tab.is_visible(lost_save)
+  tab.click("Choose Ember")
+  expect not tab.is_visible(lost_save)
+}
+
 test "every room fits a phone" {
   tab = open_game(game_with_one_emblem())
   tab.resize(360, 740)
