@@ -1,5 +1,5 @@
 import json
-import test_tabs { BrowserTab, css, open_blank_tab, open_tab, role, wait }
+import test_tabs { BrowserTab, TabStorageArea, css, open_blank_tab, open_tab, role, wait }
 import ./rules/game { Game }
 import ./rules/samples { game_with_one_emblem }
 import ./steps { on_table, open_game, open_save, saved_game }
@@ -106,6 +106,29 @@ test "a player whose save can't be read is told, before a move replaces it" {
   expect tab.is_visible("Request 1 of 8") and tab.is_visible(lost_save)
   tab.click("Choose Ember")
   expect not tab.is_visible(lost_save)
+}
+
+test "whatever was saved, the page either shows that game or says it can't, and leaves the text" {
+  set_time_limit(120s)
+  honest = json.encode(game_with_one_emblem())
+  text = each(
+    honest,
+    "",
+    honest[..honest.size / 2],
+    honest.replace(`"tide"`, `"comet"`),
+    honest.replace(`"generation":2`, `"generation":1`),
+    honest.replace(`"gallery":[5]`, `"gallery":[5,5]`),
+  )
+
+  area = each(TabStorageArea.unsent, :local)
+  tab = open_tab("/")
+  tab.store(area, "game", text)
+  for is_reloaded in [false, true] {
+    if is_reloaded { tab.reload() }
+    expect tab.is_visible("Request 2 of 8") == (text == honest)
+    expect tab.is_visible(lost_save) == (text != honest)
+    expect tab.stored(area, "game") == text
+  }
 }
 
 test "every room fits a phone" {
