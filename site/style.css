@@ -49,6 +49,7 @@ p { margin: 0 }
 .masthead > button { margin-inline-start: auto }
 
 main { grid-area: room }
+main > .alert { margin-bottom: 0.7rem }
 .advice { margin-bottom: 0.7rem; padding-inline-start: 0.7rem; border-inline-start: 3px solid var(--gold); color: #ffe9bd }
 .room { display: grid; grid-template-columns: minmax(0, 1fr); gap: 1rem; margin: 0; padding: 0 }
 .collector { grid-area: collector; position: sticky; top: 0.75rem }

@@ -40,6 +40,12 @@ view Page() {
     </header>
     <Collector/>
     <main>
+      if studio.is_save_unreadable {
+        <p class="alert warning" role="alert">
+          "Your saved game couldn't be read, so this isn't where you left off. "
+          "It will be tried again at your next visit, unless you make a move here."
+        </p>
+      }
       if next_step(studio.game) is some(step) { <p class="advice" role="status">{step}</p> }
       <tabs.Panel id="rooms" class="room">
         match studio.room {

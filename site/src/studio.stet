@@ -31,6 +31,8 @@ live earlier_save = storage.slot("game", Game(), from_text: read_save)
 live saved = storage.slot("game", @earlier_save.value, from_text: read_save, area: :unsent)
 
 pub live game = @saved.value
+pub live is_save_unreadable =
+  @saved.is_unreadable or (@saved.found is none and @earlier_save.is_unreadable)
 pub live request = commission(@game.gallery.size)
 
 // The genes to mark damselflies against, while the player has the recipe open.
