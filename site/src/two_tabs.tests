@@ -38,3 +38,38 @@ test "a question that was left open doesn't cost the nymph that's fed in another
   first.click("Pair anyway")
   expect saved_game(first) == newest
 }
+
+// Each is a game in which every move below could be made, on something other than what was seen.
+fn moved_on(seen: Game) -> List<Game> {
+  var new_clutch = copy seen, fed = copy seen, other_pair = copy seen
+  new_clutch.pair([egg(false), egg(true)])
+  expect fed.feed(0, :azure)
+  other_pair.choose(2)
+  [new_clutch, fed, other_pair]
+}
+
+test "a move that can't be undone is made only on the game that the player was looking at" {
+  set_time_limit(180s)
+  controls = each(
+    ["Light table", "Pair these two"],
+    ["Pond", "Feed pollen, for gold"],
+    ["Pond", "Let it emerge"],
+    ["Light table", "Release Opal"],
+    ["Gallery", "Start over", "Let them all go"],
+  )
+
+  var seen = game_with_moon_nymph()
+  seen.choose(4)
+  seen.choose(0)
+  newest = moved_on(seen)[each(0..3)]
+  tab = open_game(seen)
+  miss(tab, newest)
+  for control in controls { tab.click(control) }
+  expect saved_game(tab) == newest
+  expect tab.is_visible("The game had moved on, so that wasn't done. Here's how it stands now.")
+
+  // Now that the player has seen it, the same move is made.
+  for control in controls { tab.click(control) }
+  if tab.is_visible("Pair anyway") { tab.click("Pair anyway") }
+  expect saved_game(tab) != newest
+}
