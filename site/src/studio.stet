@@ -31,12 +31,30 @@ live earlier_save = storage.slot("game", Game(), from_text: read_save)
 live saved = storage.slot("game", @earlier_save.value, from_text: read_save, area: :unsent)
 
 pub live game = @saved.value
+
 pub live is_save_unreadable =
   @saved.is_unreadable or (@saved.found is none and @earlier_save.is_unreadable)
+
 pub live request = commission(@game.gallery.size)
 
 // The genes to mark damselflies against, while the player has the recipe open.
 pub live recipe: Genome? = if @game.is_recipe_open { @request.emblem.genome } else { none }
+
+// Makes a move that can't be undone, but only on the game that the player chose it for. Another
+// tab may have saved since, unheard or while a question was open. Returns false if it has.
+fn play_on(seen: Game, move: pure fn(edit Game)) -> Bool {
+  is_made = @saved.change(newest => {
+    is_as_seen = newest == seen
+    if is_as_seen { move(edit newest) }
+    is_as_seen
+  })
+
+  if not is_made {
+    toasts.show("The game had moved on, so that wasn't done. Here's how it stands now.")
+  }
+
+  is_made
+}
 
 pub fn choose(id: Id) { @saved.change(it => it.choose(id)) }
 
@@ -44,7 +62,7 @@ pub action release(id: Id) {
   overlap if running
 
   name = (@game.book.get(id) else return).name
-  @saved.change(it => it.release(id))
+  if not play_on(@game, it => it.release(id)) { return }
   if await toasts.show_with_button("{name} flew off over the reeds.", "Call back") {
     @saved.change(it => it.call_back(id))
   }
@@ -57,7 +75,8 @@ pub fn enter(room: Room) { @room = room }
 pub action pair() {
   skip if running
 
-  if @game.has_fed_nymph() {
+  seen = @game
+  if seen.has_fed_nymph() {
     detail = "A nymph that you've fed hasn't emerged. It will swim off when the new clutch hatches."
     if not await dialog.confirm("Start a new clutch?", detail: detail, accept: "Pair anyway") {
       return
@@ -65,7 +84,7 @@ pub action pair() {
   }
 
   eggs = lay_eggs()
-  @saved.change(it => it.pair(eggs))
+  if not play_on(seen, it => it.pair(eggs)) { return }
   @room = :pond
   watch(0)
 }
@@ -78,12 +97,12 @@ pub fn watch(place: Size) {
 
 pub fn feed(meal: Pigment) {
   place = @watched
-  _ = @saved.change(it => it.feed(place, meal))
+  _ = play_on(@game, it => _ = it.feed(place, meal))
 }
 
 pub fn emerge() {
   place = @watched
-  _ = @saved.change(it => it.emerge(place))
+  _ = play_on(@game, it => _ = it.emerge(place))
   Window.focus("care")
 }
 
@@ -109,6 +128,7 @@ pub fn end_showing() { @showing = none }
 pub action start_over() {
   skip if running
 
+  seen = @game
   detail = "Your gallery and every damselfly that you've bred will be gone for good."
   if await dialog.confirm(
     "Start over?",
@@ -116,8 +136,8 @@ pub action start_over() {
     accept: "Let them all go",
     is_destructive: true,
   ) {
+    if not play_on(seen, it => it = Game()) { return }
     release.stop()
-    @saved.set(Game())
     @room = :light_table
   }
 }

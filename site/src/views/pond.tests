@@ -111,6 +111,16 @@ test "a new clutch doesn't displace a fed nymph without asking" {
   expect tab.is_visible("It has room for 5 more meals.") and tab.count(css(".clutch li")) == 8
 }
 
+test "play goes on while storage is full, and all of it is saved once there's room" {
+  tab = at_pond()
+  tab.set_storage_full(true)
+  for _ in 0..2 { tab.click(pollen) }
+  expect tab.is_visible("Your changes couldn't be saved on this device.")
+  tab.set_storage_full(false)
+  tab.click(algae)
+  expect saved_game(tab).swimming(0)?.diet == Diet { azure: 1, gold: 2 }
+}
+
 test "two tabs raise one nymph together, and it emerges only once" {
   first = at_pond()
   second = open_tab("/")
