@@ -1,8 +1,8 @@
 // What one tab may do to a game that another has moved on.
 import json
-import test_tabs { BrowserTab, open_tab }
+import test_tabs { BrowserTab, css, open_tab }
 import ./rules/game { Game }
-import ./rules/samples { egg, game_with_moon_nymph }
+import ./rules/samples { egg, game_with_moon_nymph, game_with_one_emblem }
 import ./steps { open_game, saved_game }
 
 with test_tabs
@@ -72,4 +72,16 @@ test "a move that can't be undone is made only on the game that the player was l
   for control in controls { tab.click(control) }
   if tab.is_visible("Pair anyway") { tab.click("Pair anyway") }
   expect saved_game(tab) != newest
+}
+
+// Each room looks up damselflies by their numbers, which the new game doesn't have.
+test "every room outlives another tab's starting over" {
+  set_time_limit(120s)
+  (room, heading) =
+    each(("Light table", "Selene"), ("Pond", "The pond is still"), ("Gallery", "Your gallery"))
+
+  tab = open_game(game_with_one_emblem())
+  tab.click(room)
+  tab.store(:unsent, "game", json.encode(Game()))
+  expect tab.is_visible("Request 1 of 8") and tab.texts(css(".room h2"))[0] == heading
 }

@@ -68,3 +68,11 @@ test "starting over asks first" {
   tab.click("Let them all go")
   expect tab.is_visible("Request 1 of 8") and on_table(tab) == ["Selene", "Marigold"]
 }
+
+test "starting over ends an offer to call back, which would name a damselfly of the old game" {
+  tab = open_game(game_with_one_emblem())
+  for control in ["Release Opal", "Gallery", "Start over"] { tab.click(control) }
+  expect tab.is_visible("Call back")
+  tab.click("Let them all go")
+  expect not tab.is_visible("Call back")
+}
