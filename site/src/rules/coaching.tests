@@ -1,4 +1,5 @@
-import ./samples { egg, feed_for_amber, game_with_moon_nymph }
+import ./pigment { Pigment }
+import ./samples { egg, feed_for_amber, game_with_moon_nymph, well_fed }
 
 fn advises(game: Game, words: Str) -> Bool {
   next_step(game) is some(step) and step.contains(words)
@@ -21,4 +22,31 @@ test "a newcomer isn't told to feed gold to a nymph that's full of azure" {
   var game = game_with_moon_nymph()
   for _ in 0..5 { expect game.feed(0, :azure) }
   expect not advises(game, "Feed it")
+}
+
+// Feeds a nymph as far toward this diet as it will go, and says whether it got there.
+fn feed_up_to(edit game: Game, place: Size, diet: Diet) -> Bool {
+  for meal in Pigment.all {
+    eaten = game.swimming(place)?.diet.meals(meal) else return false
+    for _ in eaten..diet.meals(meal) { _ = game.feed(place, meal) }
+  }
+
+  game.swimming(place)?.diet == diet
+}
+
+test "whatever they've eaten, the advice is to feed a nymph just when one can reach the recipe" (
+  diets: [Diet; 2],
+) {
+  var game = game_with_moon_nymph()
+  game.pair([egg(true), egg(true)])
+  for place, diet in diets { _ = feed_up_to(edit game, place, diet) }
+  can_reach = List.filled_by(2, place => {
+    var trial = copy game
+    feed_up_to(edit trial, place, well_fed)
+  })
+
+  named = List.filled_by(2, place => advises(game, "Nymph {place + 1} has all six traits! Feed it"))
+  expect named.has(true) == can_reach.has(true)
+  expect every place in 0..2 { can_reach[place] or not named[place] }
+  expect not advises(game, "No nymph here has all six traits")
 }
