@@ -1,8 +1,8 @@
 // Advice that leads a newcomer through the first emblem.
 import ./commissions { commission }
-import ./game { Game }
+import ./game { Game, Nymph }
 import ./genes { Genome }
-import ./pigment { Diet }
+import ./pigment { Diet, Pigment }
 import ./traits { count_traits, traits }
 
 // The next thing to do. There's none after the first emblem, or for a player who shuts the recipe.
@@ -15,16 +15,29 @@ pub fn next_step(game: Game) -> Text? {
   ready = game.book.last_where(
     fly => not fly.is_released and has_all(fly.genome, emblem.genome) and fly.diet != Diet {}
   )
-  best = clutch.nymphs.find_where(it => it.adult is none and has_all(it.genome, emblem.genome))
+  best = clutch.nymphs.find_where(
+    it => is_promising(it, emblem.genome) and can_become(it.diet, emblem.diet)
+  )
   if ready is some(fly) and (best is none or fly.diet == emblem.diet) {
     "{fly.name} has all six traits. Show the collector, or if it's too pale, breed another."
   } else if best is some(place) {
     "Nymph {place + 1} has all six traits! Feed it {emblem.diet.in_words()} before it emerges."
+  } else if clutch.nymphs.find_where(it => is_promising(it, emblem.genome)) is some(place) {
+    "Nymph {place + 1} has all six traits, but not the recipe's meals. Let it emerge, and breed from it."
   } else if clutch.nymphs.count(it => it.adult is not none) < 2 {
     "No nymph here has all six traits, but hidden copies can show in their young. Let the best two emerge."
   } else {
     "Now pair two that carry what the recipe needs, at the light table."
   }
+}
+
+fn is_promising(nymph: Nymph, recipe: Genome) -> Bool {
+  nymph.adult is none and has_all(nymph.genome, recipe)
+}
+
+// A meal can't be taken back.
+fn can_become(eaten: Diet, recipe: Diet) -> Bool {
+  Pigment.all.all(it => eaten.meals(it) <= recipe.meals(it))
 }
 
 fn has_all(genome: Genome, recipe: Genome) -> Bool {

@@ -1,4 +1,3 @@
-import ./pigment { Pigment }
 import ./samples { egg, feed_for_amber, game_with_moon_nymph, well_fed }
 
 fn advises(game: Game, words: Str) -> Bool {
@@ -21,7 +20,7 @@ test "the advice follows a newcomer to the first emblem, and then stops" {
 test "a newcomer isn't told to feed gold to a nymph that's full of azure" {
   var game = game_with_moon_nymph()
   for _ in 0..5 { expect game.feed(0, :azure) }
-  expect not advises(game, "Feed it")
+  expect not advises(game, "Feed it") and advises(game, "Let it emerge, and breed from it")
 }
 
 // Feeds a nymph as far toward this diet as it will go, and says whether it got there.
