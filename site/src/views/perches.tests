@@ -1,5 +1,7 @@
-import test_tabs { BrowserTab, css }
-import ../rules/samples { game_with_one_emblem }
+import test_tabs { BrowserTab, css, role, wait }
+import ../paint/pixels { expect_portrait }
+import ../rules/game { Game }
+import ../rules/samples { egg, game_with_one_emblem }
 import ../steps { open_game }
 
 with test_tabs
@@ -35,4 +37,28 @@ test "a released damselfly's portrait stays in the gallery" {
   tab.click("Release Saffron")
   tab.click("Gallery")
   expect tab.is_visible("Saffron, generation 2")
+}
+
+fn game_with_stock(bred: Size) -> Game {
+  var game = Game()
+  game.pair(List.filled_by(bred, i => egg(i % 2 == 0)))
+  for place in 0..bred { _ = game.emerge(place) }
+  game
+}
+
+fn is_painted(tab: BrowserTab, name: Str) -> Bool {
+  picture = role(:img, "{name}'s picture")
+  box = tab.bounding_box(picture)
+  tab.color_at(picture, box.width / 2.0, box.height / 2.0).a > 0
+}
+
+// A portrait takes about 10 ms to paint, and a long game has hundreds of damselflies.
+test "a perch that's far out of sight isn't painted until it's scrolled to" {
+  set_time_limit(120s)
+  game = game_with_stock(60)
+  tab = open_game(game)
+  expect is_painted(tab, game.book[62].name) and not is_painted(tab, "Selene")
+  tab.focus("Choose Selene")
+  wait(1s)
+  expect_portrait(tab, role(:img, "Selene's picture"), game.book[0].wings())
 }
