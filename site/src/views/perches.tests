@@ -62,3 +62,17 @@ test "a perch that's far out of sight isn't painted until it's scrolled to" {
   wait(1s)
   expect_portrait(tab, role(:img, "Selene's picture"), game.book[0].wings())
 }
+
+test "no more than a screenful or two of perches is painted, whatever the stock and the order" {
+  set_time_limit(120s)
+  game = game_with_stock(each(30, 60))
+  tab = open_game(game)
+  for order in ["Newest", "Wild", "Closest to the recipe"] {
+    tab.click(css(".segmented button", text: order))
+    wait(1s)
+    names = perched(tab)
+    expect names.size == game.book.size
+    expect names[..8].all(name => is_painted(tab, name))
+    expect not is_painted(tab, names[20]) and not is_painted(tab, names[names.size - 1])
+  }
+}
