@@ -49,6 +49,7 @@ test "a pattern's holes are left clear" {
 
 test "each perch shows its own damselfly's picture" {
   tab = open_game(Game())
+  wait(1s)
   for fly in Game().book {
     expect_portrait(tab, role(:img, "{fly.name}'s picture"), fly.wings())
   }

@@ -40,7 +40,13 @@ view Perch(id: Id, fly: Damselfly) {
       aria-pressed={studio.game.light_table.has(id)}
       on.click={studio.choose(id)}
     >
-      <Portrait genome={fly.genome} diet={fly.diet} label="{fly.name}'s picture" height={200}/>
+      <Portrait
+        genome={fly.genome}
+        diet={fly.diet}
+        label="{fly.name}'s picture"
+        height={200}
+        is_lazy={true}
+      />
       <b>{fly.name}</b>
       <small>{fly.rank()}</small>
       if studio.recipe is some(recipe) { <Pips genome={fly.genome} recipe={recipe}/> }

@@ -57,6 +57,7 @@ test "a perch that's far out of sight isn't painted until it's scrolled to" {
   set_time_limit(120s)
   game = game_with_stock(60)
   tab = open_game(game)
+  wait(1s)
   expect is_painted(tab, game.book[62].name) and not is_painted(tab, "Selene")
   tab.focus("Choose Selene")
   wait(1s)

@@ -6,9 +6,18 @@ import ../rules/genes { Genome }
 import ../rules/pigment { Diet }
 import ../rules/wings { grow }
 
-// `height` is in the canvas's own pixels, and should be about twice what's shown.
-pub view Portrait(genome: Genome, diet: Diet, label: Str, height: Int, marks: Critique? = none) {
+// `height` is in the canvas's own pixels, and should be about twice what's shown. One that
+// `is_lazy` isn't painted until it's nearly in sight, which suits a list that may be long.
+pub view Portrait(genome: Genome, diet: Diet, label: Str, height: Int, marks: Critique? = none, is_lazy: Bool = false) {
   var canvas: HTMLCanvasElement? = none
+
+  fn paint_when_near(element: HTMLCanvasElement) {
+    IntersectionObserver(
+      entries => if entries.any(it => it.is_intersecting) { @canvas = element },
+      root_margin: "400px",
+      scroll_margin: "400px",
+    ).observe(element)
+  }
 
   task repaint {
     restart on @canvas, genome, diet, marks
@@ -22,6 +31,6 @@ pub view Portrait(genome: Genome, diet: Diet, label: Str, height: Int, marks: Cr
     height={height}
     role="img"
     aria-label={label}
-    on.mount={@canvas = element}
+    on.mount={if is_lazy { paint_when_near(element) } else { @canvas = element }}
   ></canvas>
 }
