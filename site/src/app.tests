@@ -1,6 +1,7 @@
 import json
 import test_tabs { BrowserTab, TabStorageArea, css, open_blank_tab, open_tab, role, wait }
 import ./rules/game { Game }
+import ./rules/pigment { Pigment }
 import ./rules/samples { game_with_one_emblem }
 import ./steps { on_table, open_game, open_save, saved_game }
 
@@ -50,6 +51,17 @@ test "the field guide lists the patterns by dominance, and what the tints mix to
   expect tab.texts(css(".tints .name")) == ["blue", "violet", "green", "pink", "red", "amber"]
   tab.press("escape")
   expect not tab.is_visible(role(:dialog))
+}
+
+// A gene's tooltip needs a mouse, so the guide has to say what its marks mean.
+test "the field guide explains a gene card's letters and italics" {
+  tab = open_game(Game())
+  tab.press_in("Field guide", "enter")
+  for pigment in Pigment.all {
+    expect tab.has_text(role(:dialog), "{pigment.label.first_bytes(1)} is {pigment.name}")
+  }
+
+  expect tab.has_text(role(:dialog), "italics")
 }
 
 // A test can't kill its browser, but `:unsent` is the one area that's promised to outlast that.
