@@ -26,12 +26,16 @@ pub view FieldGuide(on.close) {
     </p>
     <h3>"Patterns hide each other"</h3>
     <p>
-      "Of two different copies, the one that comes first here shows. The other can still be passed on."
+      "Of two different copies, the one that comes first here shows. "
+      "The other is in italics on a gene card, and can still be passed on."
     </p>
     <Patterns are_figures={true}/>
     <Patterns are_figures={false}/>
     <h3>"Tints mix"</h3>
-    <p>"Both copies show. Glass can only take light away, so it darkens wherever tints overlap."</p>
+    <p>
+      "Both copies show. On a gene card, A is azure, R is rose and G is gold. "
+      "Glass can only take light away, so it darkens wherever tints overlap."
+    </p>
     <ul class="tints">
       for first in Pigment.all {
         for second in Pigment.all {
