@@ -8,7 +8,14 @@ import ../rules/wings { grow }
 
 // `height` is in the canvas's own pixels, and should be about twice what's shown. One that
 // `is_lazy` isn't painted until it's nearly in sight, which suits a list that may be long.
-pub view Portrait(genome: Genome, diet: Diet, label: Str, height: Int, marks: Critique? = none, is_lazy: Bool = false) {
+pub view Portrait(
+  genome: Genome,
+  diet: Diet,
+  label: Str,
+  height: Int,
+  marks: Critique? = none,
+  is_lazy: Bool = false,
+) {
   var canvas: HTMLCanvasElement? = none
 
   fn paint_when_near(element: HTMLCanvasElement) {
