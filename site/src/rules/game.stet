@@ -74,6 +74,9 @@ pub type Game {
   claim is_at_home(@light_table.left, @book) and is_at_home(@light_table.right, @book)
   claim every id in @gallery { id < @book.size }
   claim every method { keeps_wings(old @book, @book) }
+  // Only emerging and a collector's gift add a damselfly, and only a release sends one away.
+  claim every method except [emerge, show] { @book.size == old @book.size }
+  claim every method except [release, call_back] { @book.starts_with(old @book) }
   // A window is lit only by a damselfly that its collector accepts, and it stays lit.
   claim every method {
     if is_earned(old @gallery, old @book) { is_earned(@gallery, @book) }
@@ -151,6 +154,12 @@ pub fn Game.is_gallery_earned(self) -> Bool {
 }
 
 pub fn Game.choose(edit self, id: Id) {
+  claim if id < @book.size and not @book[id].is_released {
+    @light_table.left == id or @light_table.right == id
+  } else {
+    @light_table == old @light_table
+  }
+
   if is_at_home(id, @book) { @light_table = @light_table.choosing(id) }
 }
 
@@ -247,7 +256,7 @@ pub fn Game.can_release(self, id: Id) -> Bool {
 pub fn Game.release(edit self, id: Id) {
   claim every other, fly in old @book {
     @book[other].is_released
-      == (fly.is_released or (other == id and not fly.is_wild() and not @light_table.has(id)))
+      == (fly.is_released or (other == id and fly.parents is not none and not @light_table.has(id)))
   }
 
   if @can_release(id) { @book[id].is_released = true }

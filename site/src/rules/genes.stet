@@ -82,5 +82,14 @@ pub fn WingGenes.look(self) -> Look {
 }
 
 pub fn Genome.looks_like(self, other: Genome) -> Bool {
+  claim result == (show_alike(@front, other.front) and show_alike(@back, other.back))
+
   @front.look() == other.front.look() and @back.look() == other.back.look()
+}
+
+// Neither a hidden pattern nor which parent gave a copy makes any difference.
+spec fn show_alike(a: WingGenes, b: WingGenes) -> Bool {
+  a.shown_pattern() == b.shown_pattern()
+    and (a.tint == b.tint or a.tint == gene(b.tint.from_father, b.tint.from_mother))
+    and a.lean_steps() == b.lean_steps()
 }

@@ -86,6 +86,24 @@ pub proof fn a_meal_never_lightens_a_stain(
   }
 }
 
+// A meal that changed nothing, or the wrong pigment, would leave the player no way to a color.
+pub proof fn a_meal_deepens_just_its_own_pigment(
+  diet: Diet,
+  meal: Pigment,
+  pigment: Pigment,
+  thickness: Thickness,
+) {
+  claim if diet.plus(meal) is some(fed) {
+    (fed.stain(pigment, thickness: thickness) == diet.stain(pigment, thickness: thickness))
+      == (pigment != meal)
+  }
+
+  // No diet makes glass so dark that rounding swallows a meal.
+  prove every stained: Pigment {
+    every doses in 0..14 { stained.glass(doses + 2) != stained.glass(doses) }
+  }
+}
+
 // As in "2 azure and 3 gold".
 pub fn Diet.in_words(self) -> Text {
   eaten = Pigment.all.filter(it => @meals(it) > 0).map(it => "{@meals(it)} {it.name}")
