@@ -9,6 +9,12 @@ It's written in Stet, whose pages are experimental, and it has been tried only i
     stet prove
     stet release        # writes the site to site/dist
 
+## Questions for the owner
+
+1. **Should a save be lost whole because one window no longer passes?** The gallery is judged again as a save is read, so a release that changes an emblem, the glass or the judge can refuse honest saves. The player is told, but can't get the game back. The alternative is to trust a saved gallery, which lets a forger light windows. A forger can do that already, by editing a wild damselfly, since those aren't compared with the real ones.
+2. **Must travelers' emblems take several generations too?** The regulars' do. But a well-stocked breeder meets about one traveler in ten with a single clutch, two wild damselflies can meet request 92, and request 116 repeats request 46, so it takes no breeding. Choosing their emblems more carefully would change them, so this waits on the first question.
+3. **Should a released damselfly be gone for good?** It can be called back for ten seconds, or until a reload. It stays in the stud book, so the perches could offer it for ever.
+
 ## How to play
 
 1. At the **light table**, choose two damselflies. Fold and spread their wings, read their genes, and pair them.
@@ -26,20 +32,21 @@ The front wings and the back wings each have three genes. One *pattern* hides an
 - **Each offspring has exactly one copy of every gene from each parent.** That holds for every nymph and every bred adult in a game, and every child that the rule allows can hatch. A clutch has eight eggs, and each copy in each egg is chosen by its own draw between two numbers.
 - **Collectors judge the folded picture alone.** The judge is given two pictures and nothing else, and compares them at a fixed grid of spots. It lists a spot exactly when red, green or blue is off by more than 26 of 255 there, and a damselfly is accepted exactly when no spot is listed. The likeness is 100% only then. A damselfly is judged on the wings that its own genes and meals grow.
 - **The recipe works.** A damselfly that shows an emblem's patterns, tints and leans, and ate its meals, is accepted, whatever genes it hides.
-- **Every window in the gallery was earned** by a damselfly that its collector accepts, and stays lit until you start over. The next collector's gift joins your stock as it's lit.
-- **A meal goes to one nymph and one pigment,** and never lightens the stain that a tint gene makes. A nymph eats it exactly when it has had fewer than five and has a gene for that pigment. Nymphs hatch unfed, and each emerges at most once, as an adult with its own genes, meals and parents. Those never change.
-- **A wild damselfly can't be released,** and the light table always has two different ones on it.
+- **Every window in the gallery was earned** by a damselfly that its collector accepts, and no move puts it out. The next collector's gift joins your stock as it's lit.
+- **A meal goes to one nymph and one pigment.** It deepens the stain that a tint gene makes of that pigment, and changes no other. A nymph eats it exactly when it has had fewer than five and has a gene for that pigment. Nymphs hatch unfed, and each emerges at most once, as an adult with its own genes, meals and parents. Those never change.
+- **A wild damselfly can't be released,** and the light table always has two different ones on it. Choosing one that's at home puts it there. No move but a release sends a damselfly away, and none but emerging or a gift adds one.
 
 ### Where the proofs stop
 
 - They're about calls that return. No move can overflow or index out of range in game.stet, but nothing proves that the geometry, the judge or a view never panics.
 - They take as given the outlines of the shards and patterns, which of those a spot is inside, the color of unstained glass, and the color that a diet gives one copy of a tint. Those are only tested.
+- They're about moves in one game. That the page saves them, makes each on the game that you saw, and replaces the game only when you start over, is only tested.
 - They say nothing of what's drawn, and they trust the browser's random numbers to be even.
 - That the page pairs only with eggs from those draws rests on Stet's model of a page, which is experimental.
 
 ### Checked as a save is read
 
-A save gives a new game if it can't be read, or if any of these is false. Its text is then set aside under `game.unread`. Every move is proved to keep them true.
+A save is refused if it can't be read, or if any of these is false. The page says so, and gives a new game, or the one that an earlier release saved if there is one. The next move sets the refused text aside under `game.unread`. Every move is proved to keep these true.
 
 - Each bred damselfly and nymph has its parents' genes. A damselfly comes after its parents in the stud book, and is of the next generation.
 - Each nymph that has emerged is its own adult in the book.
@@ -57,7 +64,7 @@ The wild damselflies in a save aren't compared with the real ones, so a careful 
 - The odds at the light table, which are compared with hatching all 4,096 possible eggs.
 - The wild stock has every gene that the open emblem needs, and its meals can be fed, for the first 200 collectors.
 - The eight regulars' emblems each need feeding, and no child of two wild damselflies has all their traits. A simple simulated player wins each in 2 to 12 clutches.
-- Saving, reading a save from the first release, two tabs at once, a tab that missed another's save, a phone's width, and the rest of the page.
+- Saving, full storage, reading a save from the first release, two tabs at once, a tab that missed another's save, a phone's width, and the rest of the page. No test crashes the browser. One checks that the game is in the storage area that outlasts a crash.
 
 ## Where the brief was silent
 
@@ -65,8 +72,11 @@ The wild damselflies in a save aren't compared with the real ones, so a careful 
 - Nymphs show their genes. Those that haven't emerged swim off at the next pairing.
 - Meals aren't inherited, and a nymph can't be fed a pigment that it has no gene for.
 - A collector takes a portrait and leaves you the damselfly. Each regular after the first brings a wild one, with a gene that their emblem needs.
-- Every emblem is the folded picture of an imagined damselfly, so real wings can make it. Travelers ask for no new genes, so a well-stocked breeder may meet one in a single clutch.
-- A save that fails the checks above gives a new game. One whose nymph ate a pigment that it has no gene for is kept, since the first release could save that from two tabs, and the meal does nothing to its wings.
+- Every emblem is the folded picture of an imagined damselfly, so real wings can make it. Travelers ask for no new genes.
+- Pairing, feeding, emerging, releasing and starting over are refused, with a notice, if the game has changed since you saw it, as it may in another tab.
+- A game that an earlier release saved is played on from, and its text is left in `:local`. From the first move on, that release and this one no longer see each other's moves.
+- A collector tells that wings rest at the wrong angle only by their outline. So if the eclipse's front and back leans are swapped, they dot the right places, but blame the pigments.
+- A save whose nymph ate a pigment that it has no gene for is kept, since the first release could save that from two tabs, and the meal does nothing to its wings.
 
 ## The code
 
