@@ -1,24 +1,66 @@
-import ./genes { Genome, both }
+import ./collectors { regulars }
+import ./genes { Genome, both, gene }
 import ./judge { judge }
-import ./pigment { Diet }
+import ./pigment { Diet, Pigment }
 import ./samples { on_amber, picture_of }
 
-fn said_about(shown: Picture) -> List<Text> {
-  emblem = picture_of(on_amber(:moon))
+fn said_about(shown: Picture, collector: Size = 0) -> List<Text> {
+  emblem = regulars[collector].emblem.picture()
   remarks(shown, emblem, judge(shown, emblem)).map(remark => remark.words)
 }
+
+fn likeness_of(shown: Picture, collector: Size = 0) -> Int {
+  judge(shown, regulars[collector].emblem.picture()).likeness
+}
+
+fn names_a_pigment(words: Str) -> Bool { Pigment.all.any(it => words.contains(it.name)) }
+
+fn blames_the_shape(words: Str) -> Bool { words.ends_with("The shape is wrong, or out of place.") }
+
+fn blames_the_angle(words: Str) -> Bool { words.ends_with("The wings rest at the wrong angle.") }
 
 expect said_about(picture_of(on_amber(:moon))) == []
 
 test "an orb has green in the moon's hollow, and lacks the moon's outer rim" {
-  [hollow, rim] = said_about(picture_of(on_amber(:orb))) else panic("there should be two remarks")
-  expect hollow == "In the middle, I see green where I want amber. It needs less azure."
-  expect rim == "Low down, I see amber where I want green. It needs more azure."
+  expect said_about(picture_of(on_amber(:orb))) == [
+    "In the middle, I see green where I want amber. The shape is wrong, or out of place.",
+    "Low down, I see amber where I want green. The shape is wrong, or out of place.",
+  ]
 }
 
-test "a hungry nymph is told which pigment it lacks" {
-  said = said_about(picture_of(on_amber(:moon), diet: Diet { azure: 2 }))
-  expect said.size == 1 and said[0].ends_with("It needs more gold.")
+test "rays leave bare glass where the wash should be, which no meal can stain" {
+  var genome = on_amber(:moon)
+  genome.back.pattern = both(:rays)
+  shown = picture_of(genome)
+  said = said_about(shown)
+  expect likeness_of(shown) == 54 and said[0].contains("I see ivory where I want amber")
+  expect said.all(blames_the_shape) and not said.any(names_a_pigment)
+}
+
+test "one step of lean is blamed on the angle, and on no pigment" {
+  var genome = on_amber(:moon)
+  genome.front.lean = gene(:left, :upright)
+  shown = picture_of(genome)
+  said = said_about(shown)
+  expect likeness_of(shown) == 71
+  expect blames_the_angle(said[0]) and not said.any(names_a_pigment)
+}
+
+test "an eclipse with its leans swapped has the right outline, so its shape is out of place" {
+  eclipse = regulars[6].emblem
+  var genome = copy eclipse.genome
+  (genome.front.lean, genome.back.lean) = (both(:left), both(:upright))
+  shown = picture_of(genome, diet: eclipse.diet)
+  said = said_about(shown, collector: 6)
+  expect likeness_of(shown, collector: 6) == 26
+  expect said.any(blames_the_shape) and not said.any(names_a_pigment)
+}
+
+test "a nymph that had the wrong meals is told which pigments to change" {
+  expect said_about(picture_of(on_amber(:moon), diet: Diet { azure: 2 }))
+    == ["Low down, I see yellow where I want amber. It needs more gold."]
+  expect said_about(picture_of(on_amber(:moon), diet: Diet { gold: 5 }))
+    == ["In the middle, the green is the wrong shade. It needs more azure, and less gold."]
 }
 
 test "a wrong lean is the first thing that's mentioned" {

@@ -51,8 +51,8 @@ test "the collector refuses an orb, says why, and dots just the places that miss
   // The two figures differ over about 900 of a wing's 4,900 square units.
   expect tab.texts(css(".likeness")) == ["82% like the emblem"]
   expect tab.texts(css(".visit li")) == [
-    "In the middle, I see green where I want amber. It needs less azure.",
-    "Low down, I see amber where I want green. It needs more azure.",
+    "In the middle, I see green where I want amber. The shape is wrong, or out of place.",
+    "Low down, I see amber where I want green. The shape is wrong, or out of place.",
   ]
 
   // The first place is in the moon's hollow, the second is green in both, and the third amber.
