@@ -12,6 +12,12 @@ pub fn critique(fly: Damselfly, request: Commission) -> Critique {
   // This is the verdict that the player sees, and `Game.show` claims to act on the same one.
   claim result.verdict == judge(fold(grow(fly.genome, fly.diet)), request.emblem.picture())
 
+  // The words, too, come from the two pictures alone.
+  claim identical(
+    result.remarks,
+    remarks(fold(grow(fly.genome, fly.diet)), request.emblem.picture(), result.verdict),
+  )
+
   (shown, emblem) = (fold(fly.wings()), request.emblem.picture())
   verdict = judge(shown, emblem)
   Critique { remarks: remarks(shown, emblem, verdict), verdict }

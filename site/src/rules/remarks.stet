@@ -11,17 +11,34 @@ const most_remarks = 3
 // A fault that's this many times smaller than the largest isn't worth a remark.
 const negligible = 15
 
-// The collector points at `spot` while saying `words`.
-pub data Remark { spot: Point, words: Text }
+pub type Fault = out_of_line | off_color(Advice)
 
-type Fault = out_of_line | off_color(Advice)
-
-data Miss { spot: Point, fault: Fault, seen: Text, wanted: Text }
+// The collector points at `spot`, names the colors that are seen and wanted there, and says why.
+pub data Remark { spot: Point, fault: Fault, seen: Text, wanted: Text }
 
 // Wings that rest at the wrong angle spoil everything else, so that comes first. The other faults
 // come in order of size.
 pub fn remarks(shown: Picture, emblem: Picture, verdict: Verdict) -> List<Remark> {
-  var by_fault = Map<Fault, List<Miss>>()
+  // Nobody is asked for both more and less of one pigment.
+  claim every one in result {
+    every other in result {
+      if one.fault is :off_color(first) and other.fault is :off_color(second) {
+        every pigment in first.more { not second.less.has(pigment) }
+      }
+    }
+  }
+
+  // A collector who names a pigment blames nothing else in that visit.
+  claim if (any remark in result { remark.fault is :off_color(_) }) {
+    every remark in result { remark.fault is :off_color(_) }
+  }
+
+  // No meal stains bare glass or clears stained glass, so no pigment is blamed for either.
+  claim every remark in result {
+    if remark.fault is :off_color(_) { (remark.seen == "ivory") == (remark.wanted == "ivory") }
+  }
+
+  var by_fault = Map<Fault, List<Remark>>()
   for i in verdict.misses {
     miss = describe(shown, emblem, i)
     by_fault.get_or_insert(miss.fault, []).push(miss)
@@ -31,13 +48,13 @@ pub fn remarks(shown: Picture, emblem: Picture, verdict: Verdict) -> List<Remark
   var groups = by_fault.values().filter(group => negligible * group.size >= largest)
   groups.sort_by(group => (group[0].fault != :out_of_line, -group.size))
   groups.truncate(most_remarks)
-  groups.map(group => remark_on(typical(group)))
+  groups.map(group => typical(group))
 }
 
-fn describe(shown: Picture, emblem: Picture, i: Size) -> Miss {
+fn describe(shown: Picture, emblem: Picture, i: Size) -> Remark {
   (seen, wanted) = (shown.lights[i], emblem.lights[i])
   is_in_line = shown.is_glazed[i] == emblem.is_glazed[i]
-  Miss {
+  Remark {
     spot: spots[i],
     fault: if is_in_line { :off_color(advise(seen, wanted)) } else { :out_of_line },
     seen: if shown.is_glazed[i] { name_of(seen) } else { "empty air" },
@@ -46,8 +63,8 @@ fn describe(shown: Picture, emblem: Picture, i: Size) -> Miss {
 }
 
 // Of the misses that have the group's commonest colors, this finds the one that's most surrounded.
-fn typical(group: [Miss]) -> Miss {
-  var by_colors = Map<(Text, Text), List<Miss>>()
+fn typical(group: [Remark]) -> Remark {
+  var by_colors = Map<(Text, Text), List<Remark>>()
   for miss in group {
     by_colors.get_or_insert((miss.seen, miss.wanted), []).push(miss)
   }
@@ -57,19 +74,19 @@ fn typical(group: [Miss]) -> Miss {
     else panic("a group is never empty")
 }
 
-fn remark_on(miss: Miss) -> Remark {
-  complaint = if miss.seen == miss.wanted {
-    "the {miss.wanted} is the wrong shade"
+pub fn Remark.words(self) -> Text {
+  complaint = if @seen == @wanted {
+    "the {@wanted} is the wrong shade"
   } else {
-    "I see {miss.seen} where I want {miss.wanted}"
+    "I see {@seen} where I want {@wanted}"
   }
 
-  advice = match miss.fault {
+  advice = match @fault {
     :out_of_line => "The wings rest at the wrong angle."
     :off_color(change) => "It needs {change.in_words()}."
   }
 
-  Remark { spot: miss.spot, words: "{place_of(miss.spot)}, {complaint}. {advice}" }
+  "{place_of(@spot)}, {complaint}. {advice}"
 }
 
 fn place_of(spot: Point) -> Str {

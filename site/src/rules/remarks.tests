@@ -1,12 +1,13 @@
 import ./collectors { regulars }
-import ./genes { Genome, both, gene }
+import ./genes { Gene, Genome, Lean, both, gene }
 import ./judge { judge }
+import ./pattern { Pattern }
 import ./pigment { Diet, Pigment }
 import ./samples { on_amber, picture_of }
 
 fn said_about(shown: Picture, collector: Size = 0) -> List<Text> {
   emblem = regulars[collector].emblem.picture()
-  remarks(shown, emblem, judge(shown, emblem)).map(remark => remark.words)
+  remarks(shown, emblem, judge(shown, emblem)).map(remark => remark.words())
 }
 
 fn likeness_of(shown: Picture, collector: Size = 0) -> Int {
@@ -66,6 +67,51 @@ test "a nymph that had the wrong meals is told which pigments to change" {
 test "a wrong lean is the first thing that's mentioned" {
   first = said_about(picture_of(on_amber(:moon, lean: :right)))[0]
   expect first.contains("right, I see") and first.ends_with("The wings rest at the wrong angle.")
+}
+
+type Regular = Int where 0 <= it < 8
+
+// Figures are bred in front, and grounds in back.
+test "a recipe with any one pattern changed is blamed on its shape, and on no pigment" {
+  set_time_limit(120s)
+  var refusals = 0
+  for collector, regular in regulars {
+    for pattern in Pattern.all {
+      var genome = copy regular.emblem.genome
+      edit genes = if pattern.is_figure { genome.front } else { genome.back }
+      if genes.shown_pattern() == pattern { continue }
+      genes.pattern = both(pattern)
+      said = said_about(picture_of(genome, diet: regular.emblem.diet), collector: collector)
+      expect said.any(blames_the_shape) and not said.any(names_a_pigment)
+      refusals += 1
+    }
+  }
+
+  expect refusals == 80
+}
+
+test "a recipe with any one lean changed is blamed first on its angle, and on no pigment" (
+  collector: Regular,
+  is_in_front: Bool,
+  lean: Gene<Lean>,
+) {
+  set_time_limit(120s)
+  emblem = regulars[collector].emblem
+  var genome = copy emblem.genome
+  if is_in_front { genome.front.lean = lean } else { genome.back.lean = lean }
+  if genome.looks_like(emblem.genome) { return }
+  said = said_about(picture_of(genome, diet: emblem.diet), collector: collector)
+  expect blames_the_angle(said[0]) and not said.any(names_a_pigment)
+}
+
+test "a recipe with only its meals changed is blamed on pigments, and on nothing else" (
+  collector: Regular,
+  diet: Diet,
+) {
+  set_time_limit(120s)
+  said = said_about(picture_of(regulars[collector].emblem.genome, diet: diet), collector: collector)
+  expect said.all(names_a_pigment)
+  expect not said.any(blames_the_shape) and not said.any(blames_the_angle)
 }
 
 test "a refusal always comes with remarks, which point at spots that miss" (

@@ -67,7 +67,7 @@ view Refusal(fly: Damselfly, request: Commission, opinion: Critique) {
         "{opinion.verdict.likeness}% like the emblem"
       </p>
       <ol>
-        for i, remark in opinion.remarks key i { <li>{remark.words}</li> }
+        for i, remark in opinion.remarks key i { <li>{remark.words()}</li> }
       </ol>
       <label>
         <input type="checkbox" role="switch" checked={edit @shows_marks}/>
