@@ -23,6 +23,16 @@ It's written in Stet, whose pages are experimental, and it has been tried only i
 
 The front wings and the back wings each have three genes. One *pattern* hides another, *tints* mix, and *leans*, which set the angle at which the folded wings rest, add up. The field guide shows them all. If you'd rather not work an emblem out by eye, "Show the recipe" gives its genes and meals, and marks your stock against them. The game is saved in the browser as you go, where it outlasts a crash.
 
+## What a collector blames
+
+A collector makes up to three remarks. Each points at a spot that misses, and says what's seen and wanted there. Two pictures can't always tell what caused a miss, so they go by these rules:
+
+- **The angle** is wrong if a remark sets wing against empty air. That remark comes first.
+- **The shape** is "wrong, or out of place" if the remarks would otherwise ask for both more and less of one pigment, or if one sets bare glass, which they call ivory, against stained glass, either way round.
+- **Pigments** are named only if neither is wrong. If just the angle is, the other remarks say to get that right first.
+
+So a pigment that's wrong as well goes unmentioned until the shape and the angle are right. And wrong tints can pass for a wrong shape, when one part of the picture needs more of a pigment and another needs less.
+
 ## The rules that it keeps
 
 ### Proved
@@ -31,6 +41,7 @@ The front wings and the back wings each have three genes. One *pattern* hides an
 - **The picture comes from the actual wings.** The only way to make a picture is to fold wings, and the only way to make wings is to grow them from genes and meals. Each pair has the dominant pattern and the summed lean of its own genes. In every shard its two wings hold the stain of both copies of the tint gene and no more, and both copies darken the picture wherever the pattern lies.
 - **Each offspring has exactly one copy of every gene from each parent.** That holds for every nymph and every bred adult in a game, and every child that the rule allows can hatch. A clutch has eight eggs, and each copy in each egg is chosen by its own draw between two numbers.
 - **Collectors judge the folded picture alone.** The judge is given two pictures and nothing else, and compares them at a fixed grid of spots. It lists a spot exactly when red, green or blue is off by more than 26 of 255 there, and a damselfly is accepted exactly when no spot is listed. The likeness is 100% only then. A damselfly is judged on the wings that its own genes and meals grow.
+- **A collector's advice doesn't contradict itself.** Their remarks, like their verdict, come from the two pictures alone. In one visit they never ask for both more and less of a pigment, never blame a pigment along with the shape or the angle, and never blame one for ivory against another color. Choosing the spots, naming their colors and putting the blame into words are only tested.
 - **The recipe works.** A damselfly that shows an emblem's patterns, tints and leans, and ate its meals, is accepted, whatever genes it hides.
 - **Every window in the gallery was earned** by a damselfly that its collector accepts, and no move puts it out. The next collector's gift joins your stock as it's lit.
 - **A meal goes to one nymph and one pigment.** It deepens the stain that a tint gene makes of that pigment, and changes no other. A nymph eats it exactly when it has had fewer than five and has a gene for that pigment. Nymphs hatch unfed, and each emerges at most once, as an adult with its own genes, meals and parents. Those never change.
@@ -58,7 +69,7 @@ The wild damselflies in a save aren't compared with the real ones, so a careful 
 ### Only tested
 
 - The canvas shows the picture that's judged. Tests compare pixels with the rules, away from the veins, for the light table both spread and folded, the perches, the emblem, a nymph's wing pads, a new adult, both verdicts, the gallery, the field guide and the downloaded file.
-- A collector's words, dots, pins and percentage, and the pigments that they blame.
+- A collector's words, dots, pins and percentage, and which pigments they blame. A regular's recipe is blamed on its shape if one pattern is changed, on its angle if one lean is, and on pigments if only its meals are.
 - The grid of spots covers a wing at every angle that it can rest at.
 - The six marks on a gene card agree with the recipe that's proved to work.
 - The odds at the light table, which are compared with hatching all 4,096 possible eggs.
@@ -75,7 +86,7 @@ The wild damselflies in a save aren't compared with the real ones, so a careful 
 - Every emblem is the folded picture of an imagined damselfly, so real wings can make it. Travelers ask for no new genes.
 - Pairing, feeding, emerging, releasing and starting over are refused, with a notice, if the game has changed since you saw it, as it may in another tab.
 - A game that an earlier release saved is played on from, and its text is left in `:local`. From the first move on, that release and this one no longer see each other's moves.
-- A collector tells that wings rest at the wrong angle only by their outline. So if the eclipse's front and back leans are swapped, they dot the right places, but blame the pigments.
+- A collector tells that wings rest at the wrong angle only by their outline. So if the eclipse's front and back leans are swapped, they say that the shape is wrong or out of place.
 - A save whose nymph ate a pigment that it has no gene for is kept, since the first release could save that from two tabs, and the meal does nothing to its wings.
 
 ## The code

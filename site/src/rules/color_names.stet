@@ -1,6 +1,9 @@
 // The words that collectors use for colors.
 import ./light { Light }
 
+// What they call glass that has no stain.
+pub const bare_glass = "ivory"
+
 pub fn name_of(color: Light) -> Str {
   brightest = max(color.red, max(color.green, color.blue))
   dimmest = min(color.red, min(color.green, color.blue))
@@ -11,7 +14,7 @@ pub fn name_of(color: Light) -> Str {
 table name_of_gray(brightness: Int) -> Str {
   0..=84   => "black"
   85..=199 => "gray"
-  else     => "ivory"
+  else     => bare_glass
 }
 
 table name_of_hue(degrees: Int, is_dark: Bool, is_pale: Bool) -> Str {

@@ -1,5 +1,5 @@
 // What a collector says about the spots that miss. Like the verdict, it comes from pictures alone.
-import ./color_names { name_of }
+import ./color_names { bare_glass, name_of }
 import ./cut { heart_of_wing }
 import ./judge { Verdict }
 import ./picture { Picture, spots }
@@ -11,32 +11,40 @@ const most_remarks = 3
 // A fault that's this many times smaller than the largest isn't worth a remark.
 const negligible = 15
 
-pub type Fault = out_of_line | off_color(Advice)
+// A color that's `unexplained` can't be put down to anything until the angle is right.
+pub type Fault = out_of_line | misshapen | unexplained | off_color(Advice)
 
 // The collector points at `spot`, names the colors that are seen and wanted there, and says why.
 pub data Remark { spot: Point, fault: Fault, seen: Text, wanted: Text }
 
-// Wings that rest at the wrong angle spoil everything else, so that comes first. The other faults
-// come in order of size.
-pub fn remarks(shown: Picture, emblem: Picture, verdict: Verdict) -> List<Remark> {
-  // Nobody is asked for both more and less of one pigment.
-  claim every one in result {
-    every other in result {
+// Nobody is asked for both more and less of one pigment.
+spec fn is_consistent(said: [Remark]) -> Bool {
+  every one in said {
+    every other in said {
       if one.fault is :off_color(first) and other.fault is :off_color(second) {
         every pigment in first.more { not second.less.has(pigment) }
       }
     }
   }
+}
 
-  // A collector who names a pigment blames nothing else in that visit.
-  claim if (any remark in result { remark.fault is :off_color(_) }) {
-    every remark in result { remark.fault is :off_color(_) }
-  }
-
-  // No meal stains bare glass or clears stained glass, so no pigment is blamed for either.
-  claim every remark in result {
+// No meal stains bare glass or clears stained glass, so no pigment is blamed for either.
+spec fn leaves_bare_glass_alone(said: [Remark]) -> Bool {
+  every remark in said {
     if remark.fault is :off_color(_) { (remark.seen == "ivory") == (remark.wanted == "ivory") }
   }
+}
+
+// A collector who names a pigment blames nothing else in that visit.
+spec fn keeps_pigments_apart(said: [Remark]) -> Bool {
+  (every remark in said { remark.fault is :off_color(_) })
+    or (every remark in said { remark.fault is not :off_color(_) })
+}
+
+// Wings that rest at the wrong angle spoil everything else, so that comes first. The other faults
+// come in order of size.
+pub fn remarks(shown: Picture, emblem: Picture, verdict: Verdict) -> List<Remark> {
+  claim is_consistent(result) and leaves_bare_glass_alone(result) and keeps_pigments_apart(result)
 
   var by_fault = Map<Fault, List<Remark>>()
   for i in verdict.misses {
@@ -48,7 +56,55 @@ pub fn remarks(shown: Picture, emblem: Picture, verdict: Verdict) -> List<Remark
   var groups = by_fault.values().filter(group => negligible * group.size >= largest)
   groups.sort_by(group => (group[0].fault != :out_of_line, -group.size))
   groups.truncate(most_remarks)
-  groups.map(group => typical(group))
+  weigh_together(groups.map(group => typical(group)))
+}
+
+// Taken alone, any wrong color looks like a matter of pigments. But a wrong shape or angle puts
+// good glass in the wrong place, and no meal can mend that.
+fn weigh_together(noticed: [Remark]) -> List<Remark> {
+  claim is_consistent(result) and leaves_bare_glass_alone(result) and keeps_pigments_apart(result)
+
+  // No remark is dropped or moved, and only its blame on pigments can change.
+  claim result.size == noticed.size
+  claim every i, remark in noticed {
+    identical(result[i], Remark { ..remark, fault: result[i].fault })
+      and (remark.fault is :off_color(_) or result[i].fault == remark.fault)
+  }
+
+  // Advice that would mislead gives way to the shape, and sound advice only to a wrong angle.
+  spec is_sound = is_consistent(noticed) and leaves_bare_glass_alone(noticed)
+  claim every i, remark in noticed {
+    if remark.fault is :off_color(_) { (result[i].fault == :misshapen) == not is_sound }
+  }
+
+  claim if is_sound and keeps_pigments_apart(noticed) { identical(result, noticed) }
+
+  instead: Fault = if is_shape_wrong(noticed) {
+    :misshapen
+  } else if noticed.any(it => it.fault is not :off_color(_)) {
+    :unexplained
+  } else {
+    return noticed
+  }
+
+  noticed.map(it => if it.fault is :off_color(_) { Remark { ..it, fault: instead } } else { it })
+}
+
+// Two pictures can't always tell what caused a miss, so this goes by two signs: a pigment that's
+// both lacking and in excess, and bare glass on one side where the other has stained glass.
+fn is_shape_wrong(noticed: [Remark]) -> Bool {
+  noticed.any(one => one.sets_bare_against_stained() or noticed.any(other => one.undoes(other)))
+}
+
+fn Remark.sets_bare_against_stained(self) -> Bool {
+  @fault is :off_color(_) and (@seen == bare_glass) != (@wanted == bare_glass)
+}
+
+// Whether this asks for more of a pigment that the other asks for less of.
+fn Remark.undoes(self, other: Remark) -> Bool {
+  @fault is :off_color(ours)
+    and other.fault is :off_color(theirs)
+    and ours.more.any(it => theirs.less.has(it))
 }
 
 fn describe(shown: Picture, emblem: Picture, i: Size) -> Remark {
@@ -83,6 +139,8 @@ pub fn Remark.words(self) -> Text {
 
   advice = match @fault {
     :out_of_line => "The wings rest at the wrong angle."
+    :misshapen => "The shape is wrong, or out of place."
+    :unexplained => "Get the angle right first."
     :off_color(change) => "It needs {change.in_words()}."
   }
 

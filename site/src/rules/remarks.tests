@@ -47,6 +47,31 @@ test "one step of lean is blamed on the angle, and on no pigment" {
   expect blames_the_angle(said[0]) and not said.any(names_a_pigment)
 }
 
+test "stained glass where bare glass is wanted is a wrong shape too" {
+  heart = regulars[2].emblem
+  var genome = copy heart.genome
+  genome.back.pattern = both(:wash)
+  said = said_about(picture_of(genome, diet: heart.diet), collector: 2)
+  expect said[0].contains("where I want ivory") and said.all(blames_the_shape)
+}
+
+test "bare glass against empty air is a wrong angle, and doesn't make the shape wrong" {
+  heart = regulars[2].emblem
+  var genome = copy heart.genome
+  genome.front.lean = both(:left)
+  expect said_about(picture_of(genome, diet: heart.diet), collector: 2) == [
+    "At the upper left, I see ivory where I want empty air. The wings rest at the wrong angle.",
+    "Low down, the ivory is the wrong shade. Get the angle right first.",
+    "In the middle, I see amber where I want red. Get the angle right first.",
+  ]
+}
+
+test "a wrong pigment goes unmentioned until the shape is right" {
+  hungry = Diet { azure: 2 }
+  expect not said_about(picture_of(on_amber(:orb), diet: hungry)).any(names_a_pigment)
+  expect said_about(picture_of(on_amber(:moon), diet: hungry)).any(names_a_pigment)
+}
+
 test "an eclipse with its leans swapped has the right outline, so its shape is out of place" {
   eclipse = regulars[6].emblem
   var genome = copy eclipse.genome

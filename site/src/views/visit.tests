@@ -5,13 +5,15 @@ import ../rules/campaign { play }
 import ../rules/collectors { regulars }
 import ../rules/critique { critique }
 import ../rules/game { Game }
+import ../rules/genes { gene }
 import ../rules/light { Light }
 import ../rules/picture { spots }
 import ../rules/samples {
-  feed_for_amber, game_with_moon_nymph, game_with_one_emblem, game_with_pale_winner,
+  feed_for_amber, game_with_moon_nymph, game_with_one_emblem, game_with_pale_winner, on_amber,
+  well_fed,
 }
 import ../rules/shape { point }
-import ../steps { on_table, open_game, saved_game }
+import ../steps { on_table, open_game, open_save, saved_game }
 
 with test_tabs
 
@@ -62,6 +64,21 @@ test "the collector refuses an orb, says why, and dots just the places that miss
   expect not is_dotted(tab, 10.0, -90.0)
   tab.click("Keep breeding")
   expect tab.is_visible("Request 1 of 8") and not tab.is_visible(role(:dialog))
+}
+
+test "a collector who sees a wrong angle says that first, and names no pigment" {
+  // A wild damselfly's genes aren't checked, so this gives Selene the moon's, but for one lean.
+  var tipped = copy Game().book[0]
+  (tipped.genome, tipped.diet) = (on_amber(:moon), well_fed)
+  tipped.genome.front.lean = gene(:left, :upright)
+  tab = open_save(json.encode(Game()).replace(json.encode(Game().book[0]), json.encode(tipped)))
+  tab.click("Show Selene to the collector")
+  expect tab.texts(css(".likeness")) == ["71% like the emblem"]
+  expect tab.texts(css(".visit li")) == [
+    "At the upper left, I see blue where I want empty air. The wings rest at the wrong angle.",
+    "At the upper right, I see orange where I want brown. Get the angle right first.",
+    "In the middle, I see amber where I want green. Get the angle right first.",
+  ]
 }
 
 test "every spot that misses has a dot, and the others are left as they were" {
