@@ -9,12 +9,6 @@ It's written in Stet, whose pages are experimental, and it has been tried only i
     stet prove
     stet release        # writes the site to site/dist
 
-## Questions for the owner
-
-1. **Should a save be lost whole because one window no longer passes?** The gallery is judged again as a save is read, so a release that changes an emblem, the glass or the judge can refuse honest saves. The player is told, but can't get the game back. The alternative is to trust a saved gallery, which lets a forger light windows. A forger can do that already, by editing a wild damselfly, since those aren't compared with the real ones.
-2. **Must travelers' emblems take several generations too?** The regulars' do. But a well-stocked breeder meets about one traveler in ten with a single clutch, two wild damselflies can meet request 92, and request 116 repeats request 46, so it takes no breeding. Choosing their emblems more carefully would change them, so this waits on the first question.
-3. **Should a released damselfly be gone for good?** It can be called back for ten seconds, or until a reload. It stays in the stud book, so the perches could offer it for ever.
-
 ## How to play
 
 1. At the **light table**, choose two damselflies. Fold and spread their wings, read their genes, and pair them.
@@ -43,7 +37,7 @@ So a pigment that's wrong as well goes unmentioned until the shape and the angle
 - **Collectors judge the folded picture alone.** The judge is given two pictures and nothing else, and compares them at a fixed grid of spots. It lists a spot exactly when red, green or blue is off by more than 26 of 255 there, and a damselfly is accepted exactly when no spot is listed. The likeness is 100% only then. A damselfly is judged on the wings that its own genes and meals grow.
 - **A collector's advice doesn't contradict itself.** Their remarks, like their verdict, come from the two pictures alone. In one visit they never ask for both more and less of a pigment, never blame a pigment along with the shape or the angle, and never blame one for ivory against another color. Choosing the spots, naming their colors and putting the blame into words are only tested.
 - **The recipe works.** A damselfly that shows an emblem's patterns, tints and leans, and ate its meals, is accepted, whatever genes it hides.
-- **Every window in the gallery was earned** by a damselfly that its collector accepts, and no move puts it out. The next collector's gift joins your stock as it's lit.
+- **A move lights a window only when its collector accepts the damselfly,** whatever the gallery held before, and no move puts one out. The next collector's gift joins your stock as it's lit.
 - **A meal goes to one nymph and one pigment.** It deepens the stain that a tint gene makes of that pigment, and changes no other. A nymph eats it exactly when it has had fewer than five and has a gene for that pigment. Nymphs hatch unfed, and each emerges at most once, as an adult with its own genes, meals and parents. Those never change.
 - **A wild damselfly can't be released,** and the light table always has two different ones on it. Choosing one that's at home puts it there. No move but a release sends a damselfly away, and none but emerging or a gift adds one.
 
@@ -62,9 +56,9 @@ A save is refused if it can't be read, or if any of these is false. The page say
 - Each bred damselfly and nymph has its parents' genes. A damselfly comes after its parents in the stud book, and is of the next generation.
 - Each nymph that has emerged is its own adult in the book.
 - No wild damselfly is released, and the two on the light table are at home.
-- Each window's collector accepts its damselfly. One that followed the recipe needs no folding, and any other takes about 15 ms as the page opens. **So changing an emblem, the glass or the judge can cost players their saves.** rules/saving.tests notices a change to the first forty emblems' pictures.
+- Each window's damselfly is in the stud book.
 
-The wild damselflies in a save aren't compared with the real ones, so a careful forger can still cheat.
+A saved gallery is trusted, so that a release which changes an emblem, the glass or the judge costs nobody their game. A window whose damselfly wouldn't pass today stays lit, and shows the picture of that damselfly's own wings. Play goes on from the next collector. Nor are a save's wild damselflies compared with the real ones. A forger cheats only themselves.
 
 ### Only tested
 
@@ -84,6 +78,8 @@ The wild damselflies in a save aren't compared with the real ones, so a careful 
 - Meals aren't inherited, and a nymph can't be fed a pigment that it has no gene for.
 - A collector takes a portrait and leaves you the damselfly. Each regular after the first brings a wild one, with a gene that their emblem needs.
 - Every emblem is the folded picture of an imagined damselfly, so real wings can make it. Travelers ask for no new genes.
+- "Several generations" is a promise about the eight regulars. A traveler may be met in one clutch, or by an earlier winner.
+- A released damselfly can be called back for ten seconds, or until a reload.
 - Pairing, feeding, emerging, releasing and starting over are refused, with a notice, if the game has changed since you saw it, as it may in another tab.
 - A game that an earlier release saved is played on from, and its text is left in `:local`. From the first move on, that release and this one no longer see each other's moves.
 - A collector tells that wings rest at the wrong angle only by their outline. So if the eclipse's front and back leans are swapped, they say that the shape is wrong or out of place.
