@@ -77,9 +77,12 @@ pub type Game {
   // Only emerging and a collector's gift add a damselfly, and only a release sends one away.
   claim every method except [emerge, show] { @book.size == old @book.size }
   claim every method except [release, call_back] { @book.starts_with(old @book) }
-  // A window is lit only by a damselfly that its collector accepts, and it stays lit.
+  // A move lights a window only for a damselfly that its collector accepts, and it stays lit. The
+  // windows that were lit before may have been judged by another release.
   claim every method {
-    if is_earned(old @gallery, old @book) { is_earned(@gallery, @book) }
+    every number in old @gallery.size..@gallery.size {
+      commission(number).emblem.is_met_by(@book[@gallery[number]])
+    }
   }
   claim every method { @gallery.starts_with(old @gallery) }
   // Only three moves touch the nymphs, and none feeds one a pigment that it has no gene for.
