@@ -1,8 +1,10 @@
 import json
 import test_tabs { BrowserTab, TabStorageArea, css, open_blank_tab, open_tab, role, wait }
+import ./paint/pixels { expect_portrait }
 import ./rules/game { Game }
 import ./rules/pigment { Pigment }
 import ./rules/samples { game_with_one_emblem }
+import ./rules/saving { first_release }
 import ./steps { on_table, open_game, open_save, saved_game }
 
 with test_tabs
@@ -103,8 +105,8 @@ test "a save whose nymph became a missing damselfly gives a new game, with a pon
   expect tab.is_visible("The pond is still") and tab.is_visible("Request 1 of 8")
 }
 
-test "a save whose gallery wasn't earned gives a new game, and its text is set aside" {
-  forged = json.encode(Game()).replace(`"gallery":[]`, `"gallery":[0,0,0]`)
+test "a save whose window has a missing damselfly gives a new game, and its text is set aside" {
+  forged = json.encode(Game()).replace(`"gallery":[]`, `"gallery":[0,0,3]`)
   tab = open_save(forged)
   expect tab.is_visible("Request 1 of 8")
   tab.click("Choose Ember")
@@ -113,8 +115,36 @@ test "a save whose gallery wasn't earned gives a new game, and its text is set a
 
 const lost_save = css(".alert", showing: "couldn't be read")
 
+fn first_save_with_window(id: Size) -> Text {
+  first_release.utf8_lossy().replace(`"gallery":[5]`, "\"gallery\":[{id}]")
+}
+
+test "a window whose damselfly wouldn't pass today stays lit, and play goes on" {
+  set_time_limit(120s)
+  book = json.decode<Game>(first_release.utf8_lossy()).book
+  tab = open_tab("/")
+  tab.store(each(TabStorageArea.unsent, :local), "game", first_save_with_window(4))
+  for has_moved in [false, true] {
+    if has_moved { tab.click("Choose Ember") }
+    tab.reload()
+    expect not tab.is_visible(lost_save) and tab.is_visible("— Captain Ferris")
+    for fly in book {
+      expect tab.is_visible("Choose {fly.name}") == not fly.is_released
+    }
+
+    tab.click("Gallery")
+    expect tab.texts(css("li h3, li small"))
+      == ["A green moon on amber", "Wren, generation 1", "Odile, the lamplighter"]
+    expect_portrait(tab, role(:img, "Wren's picture"), book[4].wings())
+    tab.click("Light table")
+  }
+
+  expect saved_game(tab).book == book and saved_game(tab).gallery == [4]
+  expect on_table(tab) == ["Ember", "Marina"]
+}
+
 test "a player whose save can't be read is told, before a move replaces it" {
-  tab = open_save(json.encode(game_with_one_emblem()).replace(`"gallery":[5]`, `"gallery":[4]`))
+  tab = open_save(first_save_with_window(7))
   expect tab.is_visible("Request 1 of 8") and tab.is_visible(lost_save)
   tab.click("Choose Ember")
   expect not tab.is_visible(lost_save)
@@ -129,7 +159,7 @@ test "whatever was saved, the page either shows that game or says it can't, and 
     honest[..honest.size / 2],
     honest.replace(`"tide"`, `"comet"`),
     honest.replace(`"generation":2`, `"generation":1`),
-    honest.replace(`"gallery":[5]`, `"gallery":[5,5]`),
+    honest.replace(`"gallery":[5]`, `"gallery":[5,7]`),
   )
 
   area = each(TabStorageArea.unsent, :local)

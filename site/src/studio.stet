@@ -7,7 +7,6 @@ import ./rules/damselfly { Damselfly, Id }
 import ./rules/game { Game, lay_eggs }
 import ./rules/genes { Genome }
 import ./rules/pigment { Pigment }
-import ./rules/saving { read_save }
 
 pub table Room | label: Str {
   light_table  | "Light table"
@@ -27,8 +26,8 @@ pub var showing: Showing? = none
 
 // `:unsent` is the area that outlasts a crash of the browser. Earlier releases saved in `:local`,
 // and a game that's there is played on from until the first move is saved.
-live earlier_save = storage.slot("game", Game(), from_text: read_save)
-live saved = storage.slot("game", @earlier_save.value, from_text: read_save, area: :unsent)
+live earlier_save = storage.slot("game", Game())
+live saved = storage.slot("game", @earlier_save.value, area: :unsent)
 
 pub live game = @saved.value
 

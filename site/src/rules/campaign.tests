@@ -6,7 +6,6 @@ import ./commissions { commission }
 import ./game { Game, clutch_size, lay_eggs }
 import ./genes { Genome }
 import ./pigment { Pigment }
-import ./saving { read_save }
 import ./traits { count_traits, lacked_by }
 
 fn merit(genome: Genome, recipe: Genome) -> Int {
@@ -66,5 +65,5 @@ test "every regular and two travelers can be satisfied, in a few clutches each" 
   needed = play(edit game, regulars.size + 2)
   expect needed.all(clutches => clutches <= 12)
   expect needed[..regulars.size].all(clutches => clutches >= 2)
-  expect read_save(json.encode(game)) == game
+  expect json.try_decode<Game>(json.encode(game)) == game
 }

@@ -123,12 +123,6 @@ spec fn keeps_wings(before: [Damselfly], after: [Damselfly]) -> Bool {
     })
 }
 
-spec fn is_earned(gallery: [Id], book: [Damselfly]) -> Bool {
-  every number, id in gallery {
-    id < book.size and commission(number).emblem.is_met_by(book[id])
-  }
-}
-
 // No nymph has eaten a pigment that it has no gene for.
 spec fn wastes_no_meal(pond: Clutch?) -> Bool {
   clutch = pond else return true
@@ -143,17 +137,6 @@ pub fn Game.new() -> Game {
   claim result.book == founders and result.pond is none and result.gallery.is_empty()
 
   Game { book: founders, light_table: Table { left: 0, right: 1, older: :left } }
-}
-
-// Whether every window has a damselfly that its collector accepts.
-pub fn Game.is_gallery_earned(self) -> Bool {
-  claim result == is_earned(@gallery, @book)
-
-  for number, id in @gallery {
-    if not commission(number).emblem.is_met_by(@book[id]) { return false }
-  }
-
-  true
 }
 
 pub fn Game.choose(edit self, id: Id) {

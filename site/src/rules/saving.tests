@@ -1,15 +1,32 @@
+// Reading saved games. The JSON reader tests the claims on Game, and nothing else is checked.
+import json
+import ./campaign { play }
 import ./commissions { commission }
+import ./game { Game }
 import ./pigment { Diet }
 import ./samples { game_with_one_emblem }
 
-const first_release: [u8] = embed "saves/first_release.json"
+pub const first_release: [u8] = embed "saves/first_release.json"
 
-// Saffron, who's number 5, satisfies only the first collector.
-test "a gallery is read only if each window's own collector accepts its damselfly" {
-  saved = json.encode(game_with_one_emblem())
-  expect read_save(saved) == game_with_one_emblem()
-  forged = saved.replace(`"gallery":[5]`, `"gallery":` + each("[4]", "[0,0,0]", "[5,5]", "[6,5]"))
-  expect json.try_decode<Game>(forged) is not none and read_save(forged) is none
+type SmallId = Int where 0 <= it < 9
+
+// Of these seven, only Saffron satisfies a collector, and only the first.
+test "a gallery is read as it was saved, exactly when its damselflies are in the stud book" (
+  gallery: List<SmallId>,
+) {
+  game = game_with_one_emblem()
+  saved = json.encode(game).replace(`"gallery":[5]`, `"gallery":` + json.encode(gallery))
+  opened = json.try_decode<Game>(saved)
+  expect (opened is not none) == gallery.all(id => id < 7)
+  if opened is some(trusted) { expect json.encode(trusted) == saved }
+}
+
+test "after a window that wouldn't pass today, the next has to be earned, and can be" {
+  saved = json.encode(game_with_one_emblem()).replace(`"gallery":[5]`, `"gallery":[4]`)
+  var game = json.decode<Game>(saved)
+  expect not game.show(4) and not game.show(5)
+  _ = play(edit game, 1)
+  expect game.gallery.size == 2 and game.gallery[0] == 4
 }
 
 // The views look up these numbers in the book, and would panic at one that's past its end.
@@ -18,7 +35,7 @@ test "a save of seven damselflies is refused if any one of its numbers is change
   var tried = 0
   for at, byte in saved.bytes {
     if not byte.is_digit() { continue }
-    expect read_save("{saved[..at]}7{saved[at + 1..]}") is none
+    expect json.try_decode<Game>("{saved[..at]}7{saved[at + 1..]}") is none
     tried += 1
   }
 
@@ -26,14 +43,13 @@ test "a save of seven damselflies is refused if any one of its numbers is change
 }
 
 test "a save from the first release is read, though its winner was one meal short of the recipe" {
-  game = read_save(first_release.utf8_lossy()) else panic("it was refused")
+  game = json.try_decode<Game>(first_release.utf8_lossy()) else panic("it was refused")
   expect game.gallery == [5] and game.book[5].diet == Diet { azure: 2, gold: 2 }
   expect game.book[3].is_released and game.swimming(1)?.diet == Diet { gold: 1 }
 }
 
-// A gallery is judged again whenever it's read. So a change to an emblem, to their order or to the
-// glass could turn an honest save into a new game. Before you change this sum, make sure that it
-// won't.
+// A player may be partway to an emblem, and a window's caption names one, so they shouldn't change
+// by accident.
 test "the first forty emblems are the pictures that the first release asked for" {
   set_time_limit(120s)
   var sum: u32 = 0
