@@ -18,19 +18,19 @@ pub fn Emblem.picture(self) -> Picture {
 }
 
 // Whether a collector accepts this damselfly for the emblem.
-pub fn Emblem.is_met_by(self, fly: Damselfly) -> Bool {
-  claim if grow(fly.genome, fly.diet) returns shown
-      and grow(@genome, @diet) returns wanted
+pub spec fn Emblem.is_met_by(self, fly: Damselfly) -> Bool {
+  judge(fold(grow(fly.genome, fly.diet)), fold(grow(@genome, @diet))).is_accepted()
+}
+
+// A breeder who follows the recipe is never refused, whatever genes the damselfly hides.
+pub proof fn the_recipe_works(emblem: Emblem, fly: Damselfly) {
+  claim if fly.genome.looks_like(emblem.genome)
+      and fly.diet == emblem.diet
+      and grow(fly.genome, fly.diet) returns shown
+      and grow(emblem.genome, emblem.diet) returns wanted
       and judge(fold(shown), fold(wanted)) returns verdict {
-    result == verdict.is_accepted()
+    verdict.is_accepted()
   }
-
-  // A breeder who follows the recipe is never refused, whatever genes the damselfly hides.
-  claim if fly.genome.looks_like(@genome) and fly.diet == @diet { result }
-
-  // The same wings make the same picture, so there's no need to fold them.
-  if fly.genome.looks_like(@genome) and fly.diet == @diet { return true }
-  judge(fold(fly.wings()), @picture()).is_accepted()
 }
 
 // A collector may bring a wild damselfly, which has a gene that the emblem needs.
