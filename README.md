@@ -69,7 +69,7 @@ A saved gallery is trusted, so that a release which changes an emblem, the glass
 - The odds at the light table, which are compared with hatching all 4,096 possible eggs.
 - The wild stock has every gene that the open emblem needs, and its meals can be fed, for the first 200 collectors.
 - The eight regulars' emblems each need feeding, and no child of two wild damselflies has all their traits. A simple simulated player wins each in 2 to 12 clutches.
-- Saving, full storage, reading a save from the first release, two tabs at once, a tab that missed another's save, a phone's width, and the rest of the page. No test crashes the browser. One checks that the game is in the storage area that outlasts a crash.
+- Saving, full storage, reading a save from the first release or with a window that wouldn't pass today, two tabs at once, a tab that missed another's save, a phone's width, and the rest of the page. No test crashes the browser. One checks that the game is in the storage area that outlasts a crash.
 
 ## Where the brief was silent
 
