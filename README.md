@@ -17,6 +17,17 @@ It's written in Stet, whose pages are experimental, and it has been tried only i
 
 The front wings and the back wings each have three genes. One *pattern* hides another, *tints* mix, and *leans*, which set the angle at which the folded wings rest, add up. The field guide shows them all. If you'd rather not work an emblem out by eye, "Show the recipe" gives its genes and meals, and marks your stock against them. The game is saved in the browser as you go, where it outlasts a crash.
 
+## The drawing board
+
+The fourth room is for emblems of your own.
+
+- **Sketch.** Choose a pattern, two tints and a lean for each pair of wings, and up to five meals. The board offers a pattern or a tint if a wild damselfly carries it in that pair, hidden or not, and a lean if two such copies add up to it, even one taken twice. Meals are only of pigments that the sketch has, and a change of tint drops any others. "Sketch this" copies what an adult or a nymph shows and has eaten. A sketch is never judged against a collector's emblem.
+- **Keep** a sketch as a design, under a title of 1 to 40 characters once trimmed. A game holds up to 24, and no two with the same traits and meals. A refusal says why, and leaves the sketch in place. A design never changes, but can be copied to the board, or discarded after a question.
+- **Aim** at one unlit design, which shuts the recipe. The gene marks, the odds, the forecast and the "Closest" order follow it, every room shows it, and the pond says which meals each nymph still needs for it. The aim ends when you drop it, open the recipe, or light or discard that design. Satisfying the collector leaves it alone.
+- **Hold up** an adult that's at home to the aim, for the verdict that a collector would give. If it passes, its own portrait hangs in the gallery under the design's title, apart from the collectors' windows. No collector moves on, and no gift comes. The window outlasts the damselfly's release, and comes down only if its design is discarded.
+
+Designs, the aim and their windows are saved. Starting over clears them, and the board.
+
 ## What a collector blames
 
 A collector makes up to three remarks. Each points at a spot that misses, and says what's seen and wanted there. Two pictures can't always tell what caused a miss, so they go by these rules:
@@ -56,7 +67,8 @@ A save is refused if it can't be read, or if any of these is false. The page say
 - Each bred damselfly and nymph has its parents' genes. A damselfly comes after its parents in the stud book, and is of the next generation.
 - Each nymph that has emerged is its own adult in the book.
 - No wild damselfly is released, and the two on the light table are at home.
-- Each window's damselfly is in the stud book.
+- Each window's damselfly is in the stud book, whether the window is a collector's or a design's.
+- The wild stock can give every trait of every design.
 
 A saved gallery is trusted, so that a release which changes an emblem, the glass or the judge costs nobody their game. A window whose damselfly wouldn't pass today stays lit, and shows the picture of that damselfly's own wings. Play goes on from the next collector. Nor are a save's wild damselflies compared with the real ones. A forger cheats only themselves.
 
@@ -80,7 +92,8 @@ A saved gallery is trusted, so that a release which changes an emblem, the glass
 - Every emblem is the folded picture of an imagined damselfly, so real wings can make it. Travelers ask for no new genes.
 - "Several generations" is a promise about the eight regulars. A traveler may be met in one clutch, or by an earlier winner.
 - A released damselfly can be called back for ten seconds, or until a reload.
-- Pairing, feeding, emerging, releasing and starting over are refused, with a notice, if the game has changed since you saw it, as it may in another tab.
+- The forecast doesn't say that a pair lacks an upright lean if they have a left and a right between them, since those cancel.
+- Pairing, feeding, emerging, releasing, keeping, discarding, holding up and starting over are refused, with a notice, if the game has changed since you saw it, as it may in another tab.
 - A game that an earlier release saved is played on from, and its text is left in `:local`. From the first move on, that release and this one no longer see each other's moves.
 - A collector tells that wings rest at the wrong angle only by their outline. So if the eclipse's front and back leans are swapped, they say that the shape is wrong or out of place.
 - A save whose nymph ate a pigment that it has no gene for is kept, since the first release could save that from two tabs, and the meal does nothing to its wings.
