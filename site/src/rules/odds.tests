@@ -1,3 +1,4 @@
+import ./genes { Gene, Lean, both, gene }
 import ./samples { on_amber }
 import ./traits { count_traits }
 import ./wild { founders }
@@ -43,4 +44,30 @@ test "Selene shows four traits of the green moon on amber, and carries the other
   expect forecast(founders[1].genome, founders[2].genome, on_amber(:moon, lean: :left))
     == "Neither has a copy of moon in front, or left lean in front."
   expect forecast(on_amber(:moon), on_amber(:moon), on_amber(:moon)).starts_with("Every")
+}
+
+fn leaning(lean: Gene<Lean>) -> Genome {
+  var genome = on_amber(:moon)
+  genome.back.lean = lean
+  genome
+}
+
+test "a pair is said to lack a lean just when no two of their copies add up to it" (
+  mothers: Gene<Lean>,
+  fathers: Gene<Lean>,
+) {
+  wanted = leaning(
+    each(
+      both(Lean.left),
+      gene(:left, :upright),
+      both(:upright),
+      gene(:upright, :right),
+      both(:right),
+    )
+  )
+
+  copies = [mothers.from_mother, mothers.from_father, fathers.from_mother, fathers.from_father]
+  can_add_up = copies.any(a => copies.any(b => a.steps + b.steps == wanted.back.lean_steps()))
+  expect forecast(leaning(mothers), leaning(fathers), wanted).contains("lean in back")
+    == not can_add_up
 }

@@ -1,5 +1,5 @@
 // The six traits that genes give a damselfly, in words, and how they compare with a recipe.
-import ./genes { Gene, Genome, WingGenes }
+import ./genes { Gene, Genome, Lean, WingGenes }
 
 pub table Wing | label: Str {
   front        | "Front"
@@ -70,10 +70,16 @@ pub fn lacked_by(a: Genome, b: Genome, recipe: Genome) -> List<Text> {
     (x, y, wanted) = (genes_for(a, wing), genes_for(b, wing), genes_for(recipe, wing))
     lacked += absent(x.pattern, y.pattern, wanted.pattern).map(it => "{it.name} in {wing.name}")
     lacked += absent(x.tint, y.tint, wanted.tint).map(it => "{it.name} in {wing.name}")
+    if wanted.lean_steps() == 0 and can_cancel(x.lean, y.lean) { continue }
     lacked += absent(x.lean, y.lean, wanted.lean).map(it => "{it.name} lean in {wing.name}")
   }
 
   lacked
+}
+
+// A left and a right add up to upright, so a pair that has both can do without an upright copy.
+fn can_cancel(a: Gene<Lean>, b: Gene<Lean>) -> Bool {
+  (a.has(:left) or b.has(:left)) and (a.has(:right) or b.has(:right))
 }
 
 fn absent<T: Equal + Copy>(a: Gene<T>, b: Gene<T>, wanted: Gene<T>) -> List<T> {

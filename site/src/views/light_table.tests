@@ -1,5 +1,6 @@
 import test_tabs { css, open_tab }
 import ../rules/campaign { play }
+import ../rules/collectors { regulars }
 import ../rules/game { Game }
 import ../rules/samples { game_with_moon_nymph, game_with_one_emblem }
 import ../steps { genes_in, on_table, open_game }
@@ -71,6 +72,19 @@ test "the forecast gives the chance of a nymph that has it all" {
   // Both hide a moon, so a quarter of their nymphs show one, and they have the rest twice over.
   tab = open_game(game_with_moon_nymph())
   expect tab.texts(css(".pairing p")) == ["Each nymph has a 1 in 4 chance of all six traits."]
+}
+
+test "the forecast doesn't miss an upright lean in a pair whose left and right cancel" {
+  set_time_limit(120s)
+  var game = Game()
+  _ = play(edit game, 6)
+
+  // The sail's winner is on the light table, beside the seventh collector's gift.
+  expect game.book[game.gallery[5]].genome.looks_like(regulars[5].emblem.genome)
+  tab = open_game(game)
+  tab.click("Show the recipe")
+  expect on_table(tab).sorted() == [game.book[game.gallery[5]].name, "Umbra"].sorted()
+  expect tab.texts(css(".pairing p")) == ["Neither has a copy of orb in front, or gold in back."]
 }
 
 test "the recipe gives the genes and meals of the emblem that's open" {
