@@ -6,7 +6,7 @@ import ./samples { picture_of }
 import ./wild { founders }
 
 // The wild damselflies that have arrived by the time that a commission opens.
-fn wild_stock(finished: Size) -> List<Damselfly> {
+pub fn wild_stock(finished: Size) -> List<Damselfly> {
   founders + regulars[..min(finished + 1, regulars.size)].filter_map(it => it.gift)
 }
 

@@ -5,6 +5,7 @@ import ./genes { Genome, Lean, both, wing_genes }
 import ./pattern { Pattern }
 import ./picture { Picture, fold }
 import ./pigment { Diet, Pigment }
+import ./sketch { Sketch, WingSketch, sketch_of }
 import ./wings { grow }
 
 pub const well_fed = Diet { azure: 2, gold: 3 }
@@ -18,6 +19,16 @@ pub fn on_amber(figure: Pattern, lean: Lean = :upright) -> Genome {
 }
 
 pub fn picture_of(genome: Genome, diet: Diet = well_fed) -> Picture { fold(grow(genome, diet)) }
+
+pub fn upright(pattern: Pattern, first_tint: Pigment, second_tint: Pigment) -> WingSketch {
+  WingSketch { pattern, first_tint, second_tint, lean_steps: 0 }
+}
+
+pub fn the_moon() -> Sketch { sketch_of(on_amber(:moon), well_fed) }
+
+pub fn sunburst() -> Sketch {
+  Sketch(upright(:orb, :rose, :rose), upright(:rays, :rose, :gold), Diet { rose: 3, gold: 2 })
+}
 
 // An egg that gets every first copy from both parents, or every second copy.
 pub fn egg(gives_first: Bool) -> Luck {
