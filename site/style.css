@@ -95,3 +95,8 @@ main > .alert { margin-bottom: 0.7rem }
   .collector { position: static }
   .masthead h1 { font-size: 1.4rem }
 }
+
+/* This leaves room for the field guide's button beside the four rooms. */
+@media (max-width: 480px) {
+  .masthead { column-gap: 0.25rem }
+}

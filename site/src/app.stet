@@ -7,6 +7,7 @@ import widgets/tooltips
 import ./rules/coaching { next_step }
 import ./rules/game { Game, lay_eggs }
 import ./studio { Room }
+import ./views/board { Board }
 import ./views/collector { Collector }
 import ./views/field_guide { FieldGuide }
 import ./views/gallery { Gallery }
@@ -52,6 +53,7 @@ view Page() {
           :light_table => <LightTable/>
           :pond => <Pond/>
           :gallery => <Gallery/>
+          :board => <Board/>
         }
       </tabs.Panel>
     </main>

@@ -177,7 +177,7 @@ test "every room fits a phone" {
   tab = open_game(game_with_one_emblem())
   tab.resize(360, 740)
   tab.click("Show the recipe")
-  for room in ["Light table", "Pond", "Gallery"] {
+  for room in ["Light table", "Pond", "Gallery", "Drawing board"] {
     tab.click(room)
     expect not tab.overflows_horizontally(css("html"))
   }

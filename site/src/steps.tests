@@ -28,3 +28,21 @@ pub fn on_table(tab: BrowserTab) -> List<Text> { tab.texts(css(".label h2")) }
 pub fn genes_in(tab: BrowserTab, card: Str) -> List<Text> {
   [2, 3, 4, 6, 7, 8].map(child => tab.name_of(css("{card} .gene:nth-child({child})")))
 }
+
+pub fn at_board(game: Game) -> BrowserTab {
+  tab = open_game(game)
+  tab.click("Drawing board")
+  tab
+}
+
+pub fn meals_on_board(tab: BrowserTab) -> List<Text> { tab.texts(css(".helping small")) }
+
+// This starts from the sketch that a new board has.
+pub fn sketch_sunburst(tab: BrowserTab) {
+  for control in ["Front pattern: orb", "First front tint: rose", "First back tint: rose"] {
+    tab.click(control)
+  }
+
+  for _ in 0..3 { tab.click("One more rose meal") }
+  for _ in 0..2 { tab.click("One more gold meal") }
+}

@@ -6,12 +6,14 @@ import ./rules/commissions { commission }
 import ./rules/damselfly { Damselfly, Id }
 import ./rules/game { Game, lay_eggs }
 import ./rules/genes { Genome }
-import ./rules/pigment { Pigment }
+import ./rules/pigment { Diet, Pigment }
+import ./rules/sketch { Sketch, sketch_of }
 
 pub table Room | label: Str {
   light_table  | "Light table"
   pond         | "Pond"
   gallery      | "Gallery"
+  board        | "Drawing board"
 }
 
 pub var room = Room.light_table
@@ -38,6 +40,11 @@ pub live request = commission(@game.gallery.size)
 
 // The genes to mark damselflies against, while the player has the recipe open.
 pub live recipe: Genome? = if @game.is_recipe_open { @request.emblem.genome } else { none }
+
+// What has been drawn on the board, which isn't saved. Until something is, the board has the first
+// wild damselfly's traits, which any stock can give.
+var drawn: Sketch? = none
+pub live sketch = @drawn else sketch_of(@game.book[0].genome, Diet {})
 
 // Makes a move that can't be undone, but only on the game that the player chose it for. Another
 // tab may have saved since, unheard or while a question was open. Returns false if it has.
@@ -124,6 +131,8 @@ fn showing_in(newest: Game, id: Id) -> Showing? {
 
 pub fn end_showing() { @showing = none }
 
+pub fn draw(changed: Sketch) { @drawn = changed }
+
 pub action start_over() {
   skip if running
 
@@ -137,6 +146,7 @@ pub action start_over() {
   ) {
     if not play_on(seen, it => it = Game()) { return }
     release.stop()
+    @drawn = none
     @room = :light_table
   }
 }

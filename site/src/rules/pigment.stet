@@ -69,6 +69,19 @@ pub fn Diet.plus(self, meal: Pigment) -> Diet? {
   }
 }
 
+// The diet with one meal less, or none if it has no such meal.
+pub fn Diet.minus(self, meal: Pigment) -> Diet? {
+  claim (result is none) == (@meals(meal) == 0)
+  claim if result is some(leaner) { leaner.plus(meal) == self }
+
+  if @meals(meal) == 0 { return none }
+  match meal {
+    :azure => Diet { ..self, azure: @azure - 1 }
+    :rose => Diet { ..self, rose: @rose - 1 }
+    :gold => Diet { ..self, gold: @gold - 1 }
+  }
+}
+
 // The glass that one copy of a tint gene makes on this diet.
 pub fn Diet.stain(self, pigment: Pigment, thickness: Thickness = 1) -> Light {
   pigment.glass(unfed_doses + thickness + doses_in_meal * @meals(pigment))

@@ -32,7 +32,7 @@ fn tint_words(genes: WingGenes) -> Text {
   if a == b { a.name } else if Int(a) < Int(b) { "{a.name}+{b.name}" } else { "{b.name}+{a.name}" }
 }
 
-table lean_words(steps: Int) -> Str {
+pub table lean_words(steps: Int) -> Str {
   -2   => "far left"
   -1   => "left"
   1    => "right"

@@ -57,19 +57,24 @@ view Patterns(are_figures: Bool) {
   <ul class="patterns" aria-label={if are_figures { "Front patterns" } else { "Back patterns" }}>
     for pattern in Pattern.all {
       if pattern.is_figure != are_figures { continue }
-      genes =
-        wing_genes(both(pattern), both(if are_figures { Pigment.rose } else { Pigment.azure }))
       <li>
-        <Portrait
-          genome={Genome { front: genes, back: genes }}
-          diet={Diet {}}
-          label="The {pattern.name} pattern"
-          height={200}
-        />
+        <PatternSample pattern={pattern}/>
         {pattern.label}
       </li>
     }
   </ul>
+}
+
+pub view PatternSample(pattern: Pattern) {
+  live genes =
+    wing_genes(both(pattern), both(if pattern.is_figure { Pigment.rose } else { Pigment.azure }))
+
+  <Portrait
+    genome={Genome { front: @genes, back: @genes }}
+    diet={Diet {}}
+    label="The {pattern.name} pattern"
+    height={200}
+  />
 }
 
 view Tint(first: Pigment, second: Pigment) {

@@ -17,7 +17,7 @@ pub view LightTable() {
   live is_first_visit = studio.game.pond is none and @pair.left == 0
 
   <div class="lamp light">
-    <Specimen key={@pair.left} fly={@left} stays_spread={@is_first_visit}/>
+    <Specimen key={@pair.left} fly={@left} arrives={if @is_first_visit { :spread } else { :folding }}/>
     <Specimen key={@pair.right} fly={@right}/>
   </div>
   <div class="bench">

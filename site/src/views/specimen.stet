@@ -7,13 +7,15 @@ import ../rules/damselfly { Damselfly }
 const time_to_admire = 900ms
 const ms_to_fold = 2000.0
 
-// It arrives with its wings spread, and unless it `stays_spread`, it soon folds them.
-pub view Specimen(fly: Damselfly, stays_spread: Bool = false) {
+// One that's `folding` arrives with its wings spread, and soon folds them.
+pub type Arrival = spread | folding | folded
+
+pub view Specimen(fly: Damselfly, arrives: Arrival = :folding) {
   var canvas: HTMLCanvasElement? = none
 
   // This goes from 0, for spread, to 100.
-  var percent = 0.0
-  var is_closing = false
+  var percent = if arrives == :folded { 100.0 } else { 0.0 }
+  var is_closing = arrives == :folded
 
   live wings = fly.wings()
   live pose = if @percent == 100.0 {
@@ -47,7 +49,7 @@ pub view Specimen(fly: Damselfly, stays_spread: Bool = false) {
   }
 
   task arrive {
-    if not stays_spread { swing(true, time_to_admire) }
+    if arrives == :folding { swing(true, time_to_admire) }
   }
 
   task repaint {
