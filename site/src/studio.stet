@@ -133,6 +133,12 @@ pub fn end_showing() { @showing = none }
 
 pub fn draw(changed: Sketch) { @drawn = changed }
 
+pub fn copy_to_board(original: Sketch) {
+  @drawn = original
+  @room = :board
+  Window.focus("board")
+}
+
 pub action start_over() {
   skip if running
 

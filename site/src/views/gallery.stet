@@ -5,6 +5,7 @@ import ../rules/damselfly { Damselfly }
 import ../studio
 import ./portrait { Portrait }
 import ./save_button { SaveButton }
+import ./sketch_button { SketchButton }
 
 pub view Gallery() {
   live finished = studio.game.gallery
@@ -45,5 +46,6 @@ view LitWindow(number: Size, fly: Damselfly) {
     <h3>{@request.emblem.title}</h3>
     <small>"{fly.name}, generation {fly.generation}"</small>
     <small>{@request.collector}</small>
+    <SketchButton name={fly.name} genome={fly.genome} diet={fly.diet}/>
   </li>
 }

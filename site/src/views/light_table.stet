@@ -5,6 +5,7 @@ import ./gene_card { GeneCard }
 import ./pairing { Odds, Pairing }
 import ./perches { Perches }
 import ./save_button { SaveButton }
+import ./sketch_button { SketchButton }
 import ./specimen { Specimen }
 import ./visit { ShowButton }
 
@@ -38,6 +39,7 @@ view Label(id: Id, fly: Damselfly) {
     </header>
     <p>{lineage(fly, studio.game.book)}</p>
     <GeneCard genome={fly.genome} recipe={studio.recipe}/>
+    <footer><SketchButton name={fly.name} genome={fly.genome} diet={fly.diet}/></footer>
   </article>
 }
 

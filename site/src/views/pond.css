@@ -10,6 +10,7 @@
 }
 
 .care { display: flex; flex-direction: column; justify-content: center; gap: 0.7rem; padding: 1rem 1.1rem }
+.care header { display: grid; grid-template-columns: 1fr auto; align-items: start; gap: 0.25rem }
 .care h2 { outline: 0; font-size: 1.35rem }
 .care hgroup p { font-size: 0.8rem }
 .care > small, .appetite { text-align: center }

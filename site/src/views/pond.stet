@@ -8,6 +8,7 @@ import ../rules/pigment { Pigment, appetite }
 import ../rules/wings { tint_of }
 import ../studio
 import ./gene_card { Drop, GeneCard, Pips }
+import ./sketch_button { SketchButton }
 import ./specimen { Specimen }
 import ./swimmer { Swimmer }
 import ./visit { ShowButton }
@@ -35,10 +36,13 @@ view Feeding(nymph: Nymph) {
 
   <Swimmer nymph={nymph}/>
   <section class="care panel" aria-label="Nymph {studio.watched + 1}">
-    <hgroup>
-      <h2 id="care" tabindex="-1">"Nymph {studio.watched + 1}"</h2>
-      <p>"Each meal deepens one pigment in its wings."</p>
-    </hgroup>
+    <header>
+      <hgroup>
+        <h2 id="care" tabindex="-1">"Nymph {studio.watched + 1}"</h2>
+        <p>"Each meal deepens one pigment in its wings."</p>
+      </hgroup>
+      <SketchButton name="nymph {studio.watched + 1}" genome={nymph.genome} diet={nymph.diet}/>
+    </header>
     <div class="foods">
       for pigment in Pigment.all { <Food nymph={nymph} pigment={pigment}/> }
     </div>
@@ -92,10 +96,13 @@ view Emerged(id: Id) {
 
   <div class="lamp light"><Specimen fly={fly}/></div>
   <section class="care panel" aria-label={fly.name}>
-    <hgroup>
-      <h2 id="care" tabindex="-1">"{fly.name} has emerged"</h2>
-      <p>"{fly.rank()}, raised on {fly.diet.in_words()}."</p>
-    </hgroup>
+    <header>
+      <hgroup>
+        <h2 id="care" tabindex="-1">"{fly.name} has emerged"</h2>
+        <p>"{fly.rank()}, raised on {fly.diet.in_words()}."</p>
+      </hgroup>
+      <SketchButton name={fly.name} genome={fly.genome} diet={fly.diet}/>
+    </header>
     <GeneCard genome={fly.genome} recipe={studio.recipe}/>
     <div class="onward">
       if not fly.is_released { <ShowButton id={id} fly={fly}/> }
