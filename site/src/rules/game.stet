@@ -1,16 +1,20 @@
-// A whole game: the stud book, the light table, the pond and the gallery.
+// A whole game: the stud book, the light table, the pond, the gallery and the player's designs.
 must only panic explicitly
 
 import json { Json }
+import unicode
 import ./breeding { Luck, cross, is_child_of, toss_coins }
 import ./commissions { commission }
 import ./damselfly { Damselfly, Id, Parents }
+import ./designs { Design, Portfolio, Refusal }
 import ./genes { Genome }
 import ./judge { judge }
 import ./light_table { Table }
 import ./names { name_for }
 import ./picture { fold }
 import ./pigment { Diet, Pigment }
+import ./sketch { Sketch }
+import ./stock { can_breed, unstocked }
 import ./wild { founders }
 import ./wings { grow }
 
@@ -43,6 +47,7 @@ pub type Game {
   pub readonly gallery: List<Id> = [],
   // Whether the player can see the genes and meals that make the open emblem.
   pub readonly is_recipe_open: Bool = true,
+  pub readonly portfolio: Portfolio = Portfolio(),
 }
   // Every bred damselfly, and every nymph, has one copy of each gene from each of its parents.
   claim every fly in @book {
@@ -73,6 +78,8 @@ pub type Game {
   claim every fly in @book { not (fly.is_wild() and fly.is_released) }
   claim is_at_home(@light_table.left, @book) and is_at_home(@light_table.right, @book)
   claim every id in @gallery { id < @book.size }
+  // The wild stock can give every trait of every design.
+  claim every design in @portfolio.designs { can_breed(@book, design.sketch) }
   claim every method { keeps_wings(old @book, @book) }
   // Only emerging and a collector's gift add a damselfly, and only a release sends one away.
   claim every method except [emerge, show] { @book.size == old @book.size }
@@ -90,6 +97,8 @@ pub type Game {
   claim every method {
     if wastes_no_meal(old @pond) { wastes_no_meal(@pond) }
   }
+  // No other move touches a design.
+  claim every method except [keep, discard] { @portfolio.designs == old @portfolio.designs }
 
 pub Game is Json
 
@@ -135,6 +144,7 @@ spec fn wastes_no_meal(pond: Clutch?) -> Bool {
 
 pub fn Game.new() -> Game {
   claim result.book == founders and result.pond is none and result.gallery.is_empty()
+  claim result.portfolio.designs.is_empty()
 
   Game { book: founders, light_table: Table { left: 0, right: 1, older: :left } }
 }
@@ -286,4 +296,33 @@ pub fn Game.show(edit self, id: Id) -> Bool {
   }
 
   true
+}
+
+// Keeps a sketch as a design, or fails with a Refusal.
+pub fn Game.keep(edit self, title: Str, sketch: Sketch) {
+  spec before = old @portfolio.designs
+  claim succeeds
+    == (can_breed(@book, sketch)
+      and before.size < 24
+      and 1 <= unicode.trim(title).char_count() <= 40
+      and (every design in before { not design.sketch.is_like(sketch) }))
+  claim if fails {
+    identical(self, old self)
+  } else {
+    @portfolio.designs == before + [Design { title: unicode.trim(title), sketch }]
+  }
+
+  claim identical(self, Game { ..old self, portfolio: @portfolio })
+
+  if unstocked(@book, sketch) is some(lacked) { fail Refusal.unstocked(lacked) }
+  @portfolio.keep(title, sketch)
+}
+
+pub fn Game.discard(edit self, design: Design) {
+  claim not @portfolio.designs.has(design)
+  claim every other in old @portfolio.designs { other == design or @portfolio.designs.has(other) }
+  claim every other in @portfolio.designs { old @portfolio.designs.has(other) }
+  claim identical(self, Game { ..old self, portfolio: @portfolio })
+
+  @portfolio.discard(design)
 }

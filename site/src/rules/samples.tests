@@ -64,3 +64,21 @@ pub fn game_with_pale_winner() -> Game {
   expect game.emerge(0) == 5
   game
 }
+
+pub fn game_with_sunburst() -> Game {
+  var game = Game()
+  expect game.keep("Sunburst", sunburst()) succeeds
+  game
+}
+
+// These differ only in their meals.
+pub fn game_with_designs(count: Size) -> Game {
+  var game = Game()
+  plain = Sketch(upright(:moon, :azure, :rose), upright(:wash, :gold, :gold), Diet {})
+  for i in 0..count {
+    diet = Diet { azure: i % 3, rose: i / 3 % 3, gold: i / 9 }
+    expect game.keep("Study {i + 1}", plain.with_diet(diet)) succeeds
+  }
+
+  game
+}

@@ -98,6 +98,13 @@ pub fn Sketch.with_side(self, wing: Wing, side: WingSketch) -> Sketch {
 
 pub fn Sketch.with_diet(self, diet: Diet) -> Sketch { Sketch(@front, @back, diet) }
 
+// Whether the two have the same traits and meals.
+pub fn Sketch.is_like(self, other: Sketch) -> Bool {
+  claim result == (@genome().looks_like(other.genome()) and @diet == other.diet)
+
+  @diet == other.diet and @genome().looks_like(other.genome())
+}
+
 // Whatever genes it hides, a damselfly with a sketch's traits and meals has exactly its picture.
 pub proof fn a_sketch_is_true_to_life(sketch: Sketch, fly: Damselfly) {
   claim if fly.genome.looks_like(sketch.genome())

@@ -6,7 +6,7 @@ import ./genes { Lean }
 import ./pattern { Pattern }
 import ./pigment { Pigment }
 import ./sketch { Sketch, Steps, WingSketch }
-import ./traits { Wing, genes_for }
+import ./traits { Trait, Wing, genes_for }
 
 pub fn gives_pattern(book: [Damselfly], wing: Wing, pattern: Pattern) -> Bool {
   book.any(fly => fly.is_wild() and genes_for(fly.genome, wing).pattern.has(pattern))
@@ -27,6 +27,23 @@ pub fn gives_lean(book: [Damselfly], wing: Wing, steps: Steps) -> Bool {
 
 fn carries(book: [Damselfly], wing: Wing, lean: Lean) -> Bool {
   book.any(fly => fly.is_wild() and genes_for(fly.genome, wing).lean.has(lean))
+}
+
+// The first of a sketch's traits that the wild stock can't give, if there is one.
+pub fn unstocked(book: [Damselfly], sketch: Sketch) -> Trait? {
+  claim (result is none) == can_breed(book, sketch)
+
+  for wing in [Wing.front, Wing.back] {
+    side = sketch.side(wing)
+    if not gives_pattern(book, wing, side.pattern) { return Trait { wing, aspect: :pattern } }
+    if not gives_tint(book, wing, side.first_tint) or not gives_tint(book, wing, side.second_tint) {
+      return Trait { wing, aspect: :tint }
+    }
+
+    if not gives_lean(book, wing, side.lean_steps) { return Trait { wing, aspect: :lean } }
+  }
+
+  none
 }
 
 pub fn can_breed(book: [Damselfly], sketch: Sketch) -> Bool {

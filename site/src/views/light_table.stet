@@ -18,7 +18,11 @@ pub view LightTable() {
   live is_first_visit = studio.game.pond is none and @pair.left == 0
 
   <div class="lamp light">
-    <Specimen key={@pair.left} fly={@left} arrives={if @is_first_visit { :spread } else { :folding }}/>
+    <Specimen
+      key={@pair.left}
+      fly={@left}
+      arrives={if @is_first_visit { :spread } else { :folding }}
+    />
     <Specimen key={@pair.right} fly={@right}/>
   </div>
   <div class="bench">

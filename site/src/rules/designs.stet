@@ -1,0 +1,62 @@
+// The sketches that a player has kept as designs.
+must only panic explicitly
+
+import json { Json }
+import unicode
+import ./sketch { Sketch }
+import ./traits { Trait }
+
+pub const most_designs = 24
+const longest_title = 40
+
+pub type Title = Text where 1 <= it.char_count() <= longest_title
+
+pub data Design is Json { title: Title, key sketch: Sketch }
+
+// Why a sketch can't be kept.
+pub type Refusal = already_kept(title: Text) | unstocked(Trait) | no_room | untitled | long_title
+
+pub fn Refusal.words(self) -> Text {
+  match self {
+    :already_kept(title) => "You've already kept these traits and meals, as “{title}”."
+    :unstocked(of) => "Your wild damselflies can't give this {of.wing.name} {of.aspect.name}."
+    :no_room => "You already have {most_designs} designs. Discard one to make room."
+    :untitled => "Give it a title first."
+    :long_title => "A title can have at most {longest_title} characters."
+  }
+}
+
+pub type Portfolio { pub readonly designs: List<Design> = [] }
+  claim @designs.size <= 24
+  // No two designs have the same traits and meals.
+  // allow(slow-guard): the claim above stops a reader at 24 designs.
+  claim every later, design in @designs {
+    every earlier in 0..later { not @designs[earlier].sketch.is_like(design.sketch) }
+  }
+
+pub Portfolio is Json
+
+pub fn Portfolio.new() -> Portfolio { Portfolio {} }
+
+pub fn Portfolio.keep(edit self, title: Str, sketch: Sketch) {
+  claim succeeds
+    == (old @designs.size < 24
+      and 1 <= unicode.trim(title).char_count() <= 40
+      and (every design in old @designs { not design.sketch.is_like(sketch) }))
+  claim if fails { identical(self, old self) }
+
+  // No other title would help a sketch that's already kept, so that's said first.
+  if @designs.first_where(it => it.sketch.is_like(sketch)) is some(twin) {
+    fail Refusal.already_kept(twin.title)
+  }
+
+  if @designs.size >= most_designs { fail Refusal.no_room }
+  trimmed = unicode.trim(title)
+  if trimmed.char_count() == 0 { fail Refusal.untitled }
+  @designs.push(Design { title: Title.of(trimmed) else fail Refusal.long_title, sketch })
+}
+
+pub fn Portfolio.discard(edit self, design: Design) {
+  place = @designs.find(design) else return
+  _ = @designs.remove(place)
+}
