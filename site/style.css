@@ -26,6 +26,9 @@ body { background: radial-gradient(90rem 40rem at 35% 0, #2b1d3d, transparent) n
 h1, h2, h3 { font-family: var(--font-heading); letter-spacing: 0 }
 p { margin: 0 }
 
+/* A design's title may be one long word. */
+dialog { overflow-wrap: anywhere }
+
 /* The frame: a masthead, one room at a time, and the collector, who's always in sight. */
 .studio {
   display: grid;

@@ -46,3 +46,8 @@ pub fn sketch_sunburst(tab: BrowserTab) {
   for _ in 0..3 { tab.click("One more rose meal") }
   for _ in 0..2 { tab.click("One more gold meal") }
 }
+
+pub fn keep_as(tab: BrowserTab, title: Str) {
+  tab.type("Title", title)
+  tab.click("Keep as a design")
+}

@@ -4,6 +4,7 @@ import widgets/dialog
 import widgets/toasts
 import ./rules/commissions { commission }
 import ./rules/damselfly { Damselfly, Id }
+import ./rules/designs { Design }
 import ./rules/game { Game, lay_eggs }
 import ./rules/genes { Genome }
 import ./rules/pigment { Diet, Pigment }
@@ -48,7 +49,7 @@ pub live sketch = @drawn else sketch_of(@game.book[0].genome, Diet {})
 
 // Makes a move that can't be undone, but only on the game that the player chose it for. Another
 // tab may have saved since, unheard or while a question was open. Returns false if it has.
-fn play_on(seen: Game, move: pure fn(edit Game)) -> Bool {
+fn play_on<E>(seen: Game, move: pure fn(edit Game) fails E) -> Bool {
   is_made = @saved.change(newest => {
     is_as_seen = newest == seen
     if is_as_seen { move(edit newest) }
@@ -139,11 +140,32 @@ pub fn copy_to_board(original: Sketch) {
   Window.focus("board")
 }
 
+// Fails with a Refusal, or returns false if the game had moved on.
+pub fn keep(title: Str) -> Bool {
+  on_board = @sketch
+  play_on(@game, it => it.keep(title, on_board))
+}
+
+pub action discard(design: Design) {
+  skip if running
+
+  seen = @game
+  detail = "“{design.title}” will be gone for good."
+  if await dialog.confirm(
+    "Discard this design?",
+    detail: detail,
+    accept: "Discard it",
+    is_destructive: true,
+  ) {
+    _ = play_on(seen, it => it.discard(design))
+  }
+}
+
 pub action start_over() {
   skip if running
 
   seen = @game
-  detail = "Your gallery and every damselfly that you've bred will be gone for good."
+  detail = "Your gallery, your designs and every damselfly that you've bred will be gone for good."
   if await dialog.confirm(
     "Start over?",
     detail: detail,

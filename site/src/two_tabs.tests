@@ -2,8 +2,10 @@
 import json
 import test_tabs { BrowserTab, css, open_tab }
 import ./rules/game { Game }
-import ./rules/samples { egg, game_with_moon_nymph, game_with_one_emblem }
-import ./steps { open_game, saved_game }
+import ./rules/samples {
+  egg, game_with_moon_nymph, game_with_one_emblem, game_with_sunburst, sunburst,
+}
+import ./steps { at_board, keep_as, open_game, saved_game }
 
 with test_tabs
 
@@ -56,11 +58,13 @@ test "a move that can't be undone is made only on the game that the player was l
     ["Pond", "Let it emerge"],
     ["Light table", "Release Opal"],
     ["Gallery", "Start over", "Let them all go"],
+    ["Drawing board", "Discard Sunburst", "Discard it"],
   )
 
   var seen = game_with_moon_nymph()
   seen.choose(4)
   seen.choose(0)
+  seen.keep("Sunburst", sunburst())
   newest = moved_on(seen)[each(0..3)]
   tab = open_game(seen)
   miss(tab, newest)
@@ -74,11 +78,35 @@ test "a move that can't be undone is made only on the game that the player was l
   expect saved_game(tab) != newest
 }
 
+test "a sketch is kept only in the game that the player was looking at" {
+  tab = at_board(Game())
+  miss(tab, game_with_sunburst())
+  keep_as(tab, "Pale moon")
+  expect saved_game(tab) == game_with_sunburst()
+  expect tab.is_visible("The game had moved on, so that wasn't done. Here's how it stands now.")
+  tab.click("Keep as a design")
+  expect tab.texts(css(".designs h3")) == ["Sunburst", "Pale moon"]
+}
+
+test "a question that was left open discards nothing once another tab has made a move" {
+  first = at_board(game_with_sunburst())
+  first.click("Discard Sunburst")
+  second = open_tab("/")
+  second.click("Drawing board")
+  keep_as(second, "Pale moon")
+  first.click("Discard it")
+  expect first.texts(css(".designs h3")) == ["Sunburst", "Pale moon"]
+}
+
 // Each room looks up damselflies by their numbers, which the new game doesn't have.
 test "every room outlives another tab's starting over" {
   set_time_limit(120s)
-  (room, heading) =
-    each(("Light table", "Selene"), ("Pond", "The pond is still"), ("Gallery", "Your gallery"))
+  (room, heading) = each(
+    ("Light table", "Selene"),
+    ("Pond", "The pond is still"),
+    ("Gallery", "Your gallery"),
+    ("Drawing board", "Your sketch"),
+  )
 
   tab = open_game(game_with_one_emblem())
   tab.click(room)

@@ -3,6 +3,7 @@ import ../rules/damselfly { Damselfly }
 import ../rules/traits { Wing }
 import ../studio
 import ./choices { MealChoices, WingChoices }
+import ./designs { Designs, KeepForm }
 import ./specimen { Specimen }
 
 pub view Board() {
@@ -23,6 +24,8 @@ pub view Board() {
     <div class="controls">
       for wing in Wing.all { <WingChoices wing={wing}/> }
       <MealChoices/>
+      <KeepForm/>
     </div>
   </div>
+  <Designs/>
 }
