@@ -29,7 +29,7 @@ p { margin: 0 }
 /* A design's title may be one long word. */
 dialog { overflow-wrap: anywhere }
 
-/* The frame: a masthead, one room at a time, and the collector, who's always in sight. */
+/* The frame: a masthead, one room at a time, and the collector and any aim, always in sight. */
 .studio {
   display: grid;
   grid-template: "masthead masthead" auto "room collector" 1fr / minmax(0, 1fr) 18rem;
@@ -55,7 +55,7 @@ main { grid-area: room }
 main > .alert { margin-bottom: 0.7rem }
 .advice { margin-bottom: 0.7rem; padding-inline-start: 0.7rem; border-inline-start: 3px solid var(--gold); color: #ffe9bd }
 .room { display: grid; grid-template-columns: minmax(0, 1fr); gap: 1rem; margin: 0; padding: 0 }
-.collector { grid-area: collector; position: sticky; top: 0.75rem }
+.wanted-emblems { grid-area: collector; position: sticky; top: 0.75rem; display: grid; gap: 0.6rem; outline: 0 }
 
 .panel { border: 1px solid var(--border); border-radius: 16px; background: var(--card) }
 .heading { display: flex; flex-wrap: wrap; align-items: baseline; gap: 0.25rem 0.75rem }
@@ -95,7 +95,7 @@ main > .alert { margin-bottom: 0.7rem }
 
 @media (max-width: 1100px) {
   .studio { grid-template: "masthead" auto "collector" auto "room" auto / minmax(0, 1fr); padding: 0.5rem 0.75rem 2rem }
-  .collector { position: static }
+  .wanted-emblems { position: static; grid-template-columns: repeat(auto-fit, minmax(min(20rem, 100%), 1fr)) }
   .masthead h1 { font-size: 1.4rem }
 }
 

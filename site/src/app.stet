@@ -7,6 +7,7 @@ import widgets/tooltips
 import ./rules/coaching { next_step }
 import ./rules/game { Game, lay_eggs }
 import ./studio { Room }
+import ./views/aim { Aim }
 import ./views/board { Board }
 import ./views/collector { Collector }
 import ./views/field_guide { FieldGuide }
@@ -39,7 +40,10 @@ view Page() {
         <Icon name={icons.book_open}/><span class="wide-only">"Field guide"</span>
       </button>
     </header>
-    <Collector/>
+    <div class="wanted-emblems" tabindex="-1">
+      <Collector/>
+      if studio.aim is some(design) { <Aim design={design}/> }
+    </div>
     <main>
       if studio.is_save_unreadable {
         <p class="alert warning" role="alert">

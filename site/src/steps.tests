@@ -51,3 +51,5 @@ pub fn keep_as(tab: BrowserTab, title: Str) {
   tab.type("Title", title)
   tab.click("Keep as a design")
 }
+
+pub fn aim_of(tab: BrowserTab) -> Text? { tab.texts(css(".aim h2")).first() }

@@ -39,8 +39,13 @@ pub live is_save_unreadable =
 
 pub live request = commission(@game.gallery.size)
 
-// The genes to mark damselflies against, while the player has the recipe open.
-pub live recipe: Genome? = if @game.is_recipe_open { @request.emblem.genome } else { none }
+pub live aim = @game.portfolio.aimed()
+
+// The genes to mark damselflies against, while the player has the recipe open or has an aim.
+pub live recipe: Genome? =
+  if @game.is_recipe_open { @request.emblem.genome } else { @aim.map(it => it.sketch.genome()) }
+
+pub live recipe_name = if @aim is none { "the recipe" } else { "your design" }
 
 // What has been drawn on the board, which isn't saved. Until something is, the board has the first
 // wild damselfly's traits, which any stock can give.
@@ -160,6 +165,10 @@ pub action discard(design: Design) {
     _ = play_on(seen, it => it.discard(design))
   }
 }
+
+pub fn aim_at(design: Design) { @saved.change(it => it.aim_at(design)) }
+
+pub fn drop_aim() { @saved.change(it => it.drop_aim()) }
 
 pub action start_over() {
   skip if running

@@ -1,4 +1,4 @@
-// The sketches that a player has kept as designs.
+// The sketches that a player has kept as designs, and the one that they're breeding toward.
 must only panic explicitly
 
 import json { Json }
@@ -26,13 +26,18 @@ pub fn Refusal.words(self) -> Text {
   }
 }
 
-pub type Portfolio { pub readonly designs: List<Design> = [] }
+pub type Portfolio {
+  pub readonly designs: List<Design> = [],
+  // The place in `designs` of the one that's aimed at.
+  aim: Size? = none,
+}
   claim @designs.size <= 24
   // No two designs have the same traits and meals.
   // allow(slow-guard): the claim above stops a reader at 24 designs.
   claim every later, design in @designs {
     every earlier in 0..later { not @designs[earlier].sketch.is_like(design.sketch) }
   }
+  claim if @aim is some(place) { place < @designs.size }
 
 pub Portfolio is Json
 
@@ -59,4 +64,18 @@ pub fn Portfolio.keep(edit self, title: Str, sketch: Sketch) {
 pub fn Portfolio.discard(edit self, design: Design) {
   place = @designs.find(design) else return
   _ = @designs.remove(place)
+  if @aim is some(aim) and aim >= place {
+    @aim = if aim == place { none } else { aim - 1 }
+  }
 }
+
+pub fn Portfolio.aimed(self) -> Design? { @designs[try @aim] }
+
+// Returns false if there's no such design, as when another tab has discarded it.
+pub fn Portfolio.aim_at(edit self, design: Design) -> Bool {
+  place = @designs.find(design) else return false
+  @aim = place
+  true
+}
+
+pub fn Portfolio.drop_aim(edit self) { @aim = none }

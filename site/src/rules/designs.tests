@@ -45,6 +45,15 @@ test "a sketch is refused until the wild stock can give it" {
   expect game.keep("Tide", tide) succeeds
 }
 
+test "discarding a design ends the aim only if it's the aim" {
+  var game = game_with_designs(3)
+  designs = copy game.portfolio.designs
+  (aimed, discarded) = (designs[each(0..3)], designs[each(0..3)])
+  game.aim_at(aimed)
+  game.discard(discarded)
+  expect game.portfolio.aimed()?.title == (if aimed == discarded { none } else { aimed.title })
+}
+
 test "a save from before the drawing board has no designs" {
   expect json.decode<Game>(first_release.utf8_lossy()).portfolio == Portfolio()
 }

@@ -80,6 +80,8 @@ pub type Game {
   claim every id in @gallery { id < @book.size }
   // The wild stock can give every trait of every design.
   claim every design in @portfolio.designs { can_breed(@book, design.sketch) }
+  // The gene marks follow one thing at a time.
+  claim @portfolio.aimed() is none or not @is_recipe_open
   claim every method { keeps_wings(old @book, @book) }
   // Only emerging and a collector's gift add a damselfly, and only a release sends one away.
   claim every method except [emerge, show] { @book.size == old @book.size }
@@ -97,8 +99,9 @@ pub type Game {
   claim every method {
     if wastes_no_meal(old @pond) { wastes_no_meal(@pond) }
   }
-  // No other move touches a design.
+  // No other move touches a design, or the aim.
   claim every method except [keep, discard] { @portfolio.designs == old @portfolio.designs }
+  claim every method except [aim_at, drop_aim, open_recipe, discard] { @portfolio.aimed() == old @portfolio.aimed() }
 
 pub Game is Json
 
@@ -266,7 +269,13 @@ pub fn Game.call_back(edit self, id: Id) {
   if id < @book.size { @book[id].is_released = false }
 }
 
-pub fn Game.open_recipe(edit self, is_open: Bool) { @is_recipe_open = is_open }
+pub fn Game.open_recipe(edit self, is_open: Bool) {
+  claim @is_recipe_open == is_open
+  claim is_open or @portfolio == old @portfolio
+
+  @is_recipe_open = is_open
+  if is_open { @portfolio.drop_aim() }
+}
 
 // Shows a damselfly to the collector who's waiting. If it's accepted, its portrait goes in the
 // gallery, and the next collector arrives.
@@ -322,7 +331,27 @@ pub fn Game.discard(edit self, design: Design) {
   claim not @portfolio.designs.has(design)
   claim every other in old @portfolio.designs { other == design or @portfolio.designs.has(other) }
   claim every other in @portfolio.designs { old @portfolio.designs.has(other) }
+  claim @portfolio.aimed() == (if old @portfolio.aimed() == design { none } else { old @portfolio.aimed() })
   claim identical(self, Game { ..old self, portfolio: @portfolio })
 
   @portfolio.discard(design)
+}
+
+pub fn Game.aim_at(edit self, design: Design) {
+  claim if @portfolio.designs.has(design) {
+    @portfolio.aimed() == design
+  } else {
+    identical(self, old self)
+  }
+
+  claim identical(self, Game { ..old self, portfolio: @portfolio, is_recipe_open: @is_recipe_open })
+
+  if @portfolio.aim_at(design) { @is_recipe_open = false }
+}
+
+pub fn Game.drop_aim(edit self) {
+  claim @portfolio.aimed() is none
+  claim identical(self, Game { ..old self, portfolio: @portfolio })
+
+  @portfolio.drop_aim()
 }

@@ -6,7 +6,7 @@ import ./traits { count_traits }
 pub table Order | label: Str {
   newest        | "Newest"
   wild          | "Wild"
-  closest       | "Closest to the recipe"
+  closest       | "Closest"
 }
 
 // Those that tie are listed newest first. Without a recipe, none is closer than another.

@@ -82,3 +82,10 @@ pub fn game_with_designs(count: Size) -> Game {
 
   game
 }
+
+// Keeps the sketch, and aims at it.
+pub fn aiming(take game: Game, title: Str, sketch: Sketch) -> Game {
+  expect game.keep(title, sketch) succeeds
+  game.aim_at(copy game.portfolio.designs[game.portfolio.designs.size - 1])
+  game
+}

@@ -1,8 +1,8 @@
 // The collector who's waiting, with their emblem and its recipe.
 import ../rules/collectors { regulars }
 import ../studio
-import ./gene_card { GeneCard }
 import ./portrait { Portrait }
+import ./recipe { Recipe }
 
 pub view Collector() {
   live emblem = studio.request.emblem
@@ -16,7 +16,7 @@ pub view Collector() {
         "Request {@number}"
       }
     </p>
-    <div class="emblem niche">
+    <div class="emblem niche" class.beside-aim={studio.aim is not none}>
       <Portrait genome={@emblem.genome} diet={@emblem.diet} label="The emblem" height={520}/>
     </div>
     <div class="plea">
@@ -35,12 +35,9 @@ pub view Collector() {
         "Show the recipe"
       </label>
       if studio.game.is_recipe_open {
-        <GeneCard genome={@emblem.genome}/>
-        <p class="meals">"Feed the nymph {@emblem.diet.in_words()}."</p>
-        <p class="legend">
-          <span class="shown">"shows as wanted"</span>
-          <span class="carried">"has one useful copy"</span>
-        </p>
+        <Recipe genome={@emblem.genome} diet={@emblem.diet}/>
+      } else if studio.aim is not none {
+        <p class="muted">"Opening it drops your aim."</p>
       } else {
         <p class="muted">"Work it out by eye, or peek."</p>
       }

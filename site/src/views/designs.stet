@@ -1,4 +1,5 @@
 // The form that keeps a sketch, and the designs that have been kept.
+import icons { Icon }
 import widgets/toasts
 import ../rules/designs { Design, Refusal, most_designs }
 import ../studio
@@ -55,6 +56,8 @@ pub view Designs() {
 }
 
 view DesignCard(design: Design) {
+  live is_aim = studio.aim == design
+
   <li class="panel">
     <Portrait
       genome={design.sketch.genome()}
@@ -66,6 +69,15 @@ view DesignCard(design: Design) {
     <div class="about">
       <h3>{design.title}</h3>
       <small>"Fed {design.sketch.diet.in_words()}"</small>
+      <button
+        class="small"
+        class.primary={@is_aim}
+        aria-label="Aim at {design.title}"
+        aria-pressed={@is_aim}
+        on.click={if @is_aim { studio.drop_aim() } else { studio.aim_at(design) }}
+      >
+        <Icon name={icons.target}/>"Aim"
+      </button>
     </div>
     <div class="actions">
       <button

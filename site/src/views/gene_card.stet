@@ -2,6 +2,7 @@
 import ../rules/genes { Genome, WingGenes }
 import ../rules/pigment { Pigment }
 import ../rules/traits { Aspect, Fit, Trait, Wing, count_traits, genes_for }
+import ../studio
 
 pub view GeneCard(genome: Genome, recipe: Genome? = none) {
   <span class="genes">
@@ -17,7 +18,7 @@ pub view GeneCard(genome: Genome, recipe: Genome? = none) {
 view GeneCell(of: Trait, genome: Genome, recipe: Genome?) {
   live genes = genes_for(genome, of.wing)
   live fit = recipe.map(wanted => of.fit(genome, wanted))
-  live words = describe(of, genome) + verdict_of(@fit)
+  live words = describe(of, genome) + verdict_of(@fit, studio.recipe_name)
 
   <span
     class="gene"
@@ -66,10 +67,10 @@ fn two_copies(first: Str, joined_by: Str, second: Str) -> Text {
   if first == second { "{first}, twice" } else { "{first} {joined_by} {second}" }
 }
 
-fn verdict_of(fit: Fit?) -> Str {
+fn verdict_of(fit: Fit?, recipe_name: Str) -> Text {
   match fit {
-    some(:shown) => " It shows as in the recipe."
-    some(:carried) => " One copy is what the recipe needs."
+    some(:shown) => " It shows as in {recipe_name}."
+    some(:carried) => " One copy is what {recipe_name} needs."
     else => ""
   }
 }

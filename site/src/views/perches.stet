@@ -20,6 +20,7 @@ pub view Perches() {
         for choice in @orders {
           <button class="small" aria-pressed={choice == @order} on.click={@chosen_order = choice}>
             {choice.label}
+            if choice == :closest { " to {studio.recipe_name}" }
           </button>
         }
       </div>
