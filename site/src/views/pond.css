@@ -14,6 +14,8 @@
 .care h2 { outline: 0; font-size: 1.35rem }
 .care hgroup p { font-size: 0.8rem }
 .care > small, .appetite { text-align: center }
+.needs { display: block; color: var(--primary-text) }
+.tile .needs { font-size: 0.75rem; font-weight: 400; text-align: start }
 small { color: var(--muted-foreground); font-size: 0.72rem }
 
 .onward { display: grid; grid-auto-flow: column; gap: 0.5rem }
@@ -40,7 +42,7 @@ ul {
 }
 
 li { margin: 0 }
-li .tile { display: grid; gap: 0.35rem; width: 100%; padding: 0.5rem 0.45rem; justify-content: stretch }
+li .tile { display: grid; gap: 0.35rem; width: 100%; height: 100%; padding: 0.5rem 0.45rem; place-content: start stretch }
 .title { display: flex; align-items: center; gap: 0.4rem }
 .title :global(.pips) { margin-inline-start: auto }
 

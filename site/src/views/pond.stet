@@ -5,6 +5,7 @@ import ../rules/damselfly { Id }
 import ../rules/game { Clutch, Nymph }
 import ../rules/light { Light }
 import ../rules/pigment { Pigment, appetite }
+import ../rules/rations { needs_in_words }
 import ../rules/wings { tint_of }
 import ../studio
 import ./gene_card { Drop, GeneCard, Pips }
@@ -52,6 +53,7 @@ view Feeding(nymph: Nymph) {
       } else {
         "It has room for {nymph.diet.room().with_noun("more meal", "more meals")}."
       }
+      <Needs nymph={nymph}/>
     </p>
     <div class="mixture">
       <Swatch label="Front" color={@front}/>
@@ -65,6 +67,12 @@ view Feeding(nymph: Nymph) {
     </button>
     <small>"An adult's tints are set for life."</small>
   </section>
+}
+
+view Needs(nymph: Nymph) {
+  if studio.aim is some(design) {
+    <span class="needs">{needs_in_words(nymph, design.sketch.diet)}</span>
+  }
 }
 
 view Food(nymph: Nymph, pigment: Pigment) {
@@ -141,6 +149,7 @@ view Nymphs(clutch: Clutch) {
               if studio.recipe is some(recipe) { <Pips genome={nymph.genome} recipe={recipe}/> }
             </span>
             <GeneCard genome={nymph.genome} recipe={studio.recipe}/>
+            if nymph.adult is none { <Needs nymph={nymph}/> }
           </button>
         </li>
       }

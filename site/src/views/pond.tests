@@ -4,7 +4,7 @@ import ../paint/pixels { expect_folded_specimen }
 import ../rules/breeding { is_child_of }
 import ../rules/game { Game }
 import ../rules/pigment { Diet }
-import ../rules/samples { egg, game_with_moon_nymph }
+import ../rules/samples { aiming, egg, game_with_moon_nymph, the_moon }
 import ../rules/wild { founders }
 import ../steps { genes_in, on_table, open_game, saved_game }
 
@@ -83,6 +83,22 @@ test "a meal goes to the nymph that's being watched, and stays with it" {
   tab.click(css(".clutch li:nth-child(1) button"))
   expect tab.is_visible("It has room for 5 more meals.")
   expect saved_game(tab).swimming(1)?.diet == Diet { gold: 1 }
+}
+
+test "the pond says which meals each nymph still needs for the aim, or that it can't have them" {
+  tab = open_game(aiming(game_with_moon_nymph(), "My moon", the_moon()))
+  for control in ["Pond", pollen, algae] { tab.click(control) }
+  expect tab.texts(css(".care .needs")) == ["It still needs 1 azure and 2 gold."]
+  expect tab.texts(css(".clutch .needs"))
+    == ["It still needs 1 azure and 2 gold.", "It still needs 2 azure and 3 gold."]
+
+  for food in [pollen, pollen] { tab.click(food) }
+  (last_meal, words) =
+    each((algae, "It has had your design's meals."), (pollen, "It can't have your design's meals."))
+  tab.click(last_meal)
+  expect tab.texts(css(".care .needs")) == [words]
+  tab.click("Drop the aim")
+  expect tab.count(css(".needs")) == 0
 }
 
 test "a double click raises one adult, who folds its wings and joins the light table" {
