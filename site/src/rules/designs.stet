@@ -3,6 +3,8 @@ must only panic explicitly
 
 import json { Json }
 import unicode
+import ./collectors { Emblem }
+import ./damselfly { Id }
 import ./sketch { Sketch }
 import ./traits { Trait }
 
@@ -11,7 +13,14 @@ const longest_title = 40
 
 pub type Title = Text where 1 <= it.char_count() <= longest_title
 
-pub data Design is Json { title: Title, key sketch: Sketch }
+// Once a design is lit, `window` is the damselfly whose portrait hangs under its title.
+pub data Design is Json { title: Title, key sketch: Sketch, window: Id? = none }
+
+pub fn Design.emblem(self) -> Emblem {
+  claim result.genome == @sketch.genome() and result.diet == @sketch.diet
+
+  Emblem { title: @title, genome: @sketch.genome(), diet: @sketch.diet }
+}
 
 // Why a sketch can't be kept.
 pub type Refusal = already_kept(title: Text) | unstocked(Trait) | no_room | untitled | long_title
@@ -37,7 +46,7 @@ pub type Portfolio {
   claim every later, design in @designs {
     every earlier in 0..later { not @designs[earlier].sketch.is_like(design.sketch) }
   }
-  claim if @aim is some(place) { place < @designs.size }
+  claim if @aim is some(place) { place < @designs.size and @designs[place].window is none }
 
 pub Portfolio is Json
 
@@ -71,11 +80,18 @@ pub fn Portfolio.discard(edit self, design: Design) {
 
 pub fn Portfolio.aimed(self) -> Design? { @designs[try @aim] }
 
-// Returns false if there's no such design, as when another tab has discarded it.
+// Returns false if the design is lit, or isn't here, as when another tab has discarded it.
 pub fn Portfolio.aim_at(edit self, design: Design) -> Bool {
   place = @designs.find(design) else return false
+  if design.window is not none { return false }
   @aim = place
   true
 }
 
 pub fn Portfolio.drop_aim(edit self) { @aim = none }
+
+pub fn Portfolio.light_aim(edit self, id: Id) {
+  place = @aim else return
+  @aim = none
+  @designs[place].window = id
+}

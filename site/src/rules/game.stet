@@ -80,6 +80,7 @@ pub type Game {
   claim every id in @gallery { id < @book.size }
   // The wild stock can give every trait of every design.
   claim every design in @portfolio.designs { can_breed(@book, design.sketch) }
+  claim every design in @portfolio.designs { if design.window is some(id) { id < @book.size } }
   // The gene marks follow one thing at a time.
   claim @portfolio.aimed() is none or not @is_recipe_open
   claim every method { keeps_wings(old @book, @book) }
@@ -99,9 +100,17 @@ pub type Game {
   claim every method {
     if wastes_no_meal(old @pond) { wastes_no_meal(@pond) }
   }
+  // A move lights a design only for a damselfly whose folded picture passes.
+  claim every method {
+    every design in @portfolio.designs {
+      if design.window is some(id) {
+        old @portfolio.designs.has(design) or design.emblem().is_met_by(@book[id])
+      }
+    }
+  }
   // No other move touches a design, or the aim.
-  claim every method except [keep, discard] { @portfolio.designs == old @portfolio.designs }
-  claim every method except [aim_at, drop_aim, open_recipe, discard] { @portfolio.aimed() == old @portfolio.aimed() }
+  claim every method except [keep, discard, hold_up] { @portfolio.designs == old @portfolio.designs }
+  claim every method except [aim_at, drop_aim, open_recipe, discard, hold_up] { @portfolio.aimed() == old @portfolio.aimed() }
 
 pub Game is Json
 
@@ -338,7 +347,7 @@ pub fn Game.discard(edit self, design: Design) {
 }
 
 pub fn Game.aim_at(edit self, design: Design) {
-  claim if @portfolio.designs.has(design) {
+  claim if @portfolio.designs.has(design) and design.window is none {
     @portfolio.aimed() == design
   } else {
     identical(self, old self)
@@ -354,4 +363,28 @@ pub fn Game.drop_aim(edit self) {
   claim identical(self, Game { ..old self, portfolio: @portfolio })
 
   @portfolio.drop_aim()
+}
+
+// Holds a damselfly up to the aim. If it passes, the design is lit with it, and the aim ends.
+pub fn Game.hold_up(edit self, id: Id) -> Bool {
+  claim result
+    == (is_at_home(id, @book)
+      and old @portfolio.aimed() is some(aim)
+      and aim.emblem().is_met_by(@book[id]))
+  claim if result { @portfolio.aimed() is none } else { identical(self, old self) }
+
+  // Only that design changes, and only by its window.
+  claim @portfolio.designs.size == old @portfolio.designs.size
+  claim every place, design in old @portfolio.designs {
+    @portfolio.designs[place]
+      == (if result and old @portfolio.aimed() == design { Design { ..design, window: id } } else { design })
+  }
+
+  claim identical(self, Game { ..old self, portfolio: @portfolio })
+
+  if not is_at_home(id, @book) { return false }
+  wanted = (@portfolio.aimed() else return false).emblem().picture()
+  if not judge(fold(@book[id].wings()), wanted).is_accepted() { return false }
+  @portfolio.light_aim(id)
+  true
 }

@@ -89,3 +89,10 @@ pub fn aiming(take game: Game, title: Str, sketch: Sketch) -> Game {
   game.aim_at(copy game.portfolio.designs[game.portfolio.designs.size - 1])
   game
 }
+
+// Saffron has lit both Odile's window and the design "My moon".
+pub fn game_with_own_window() -> Game {
+  var game = aiming(game_with_one_emblem(), "My moon", the_moon())
+  expect game.hold_up(5)
+  game
+}
