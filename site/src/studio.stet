@@ -22,8 +22,10 @@ pub var room = Room.light_table
 // The place in the clutch of the nymph that's being looked at.
 pub var watched: Size = 0
 
-// A damselfly that's being shown, and the number of the collector who's looking at it.
-pub data Showing { fly: Damselfly, collector: Size }
+// What a damselfly is judged for: the request of the collector with this number, or a design.
+pub type Occasion = collector(number: Size) | design(Design)
+
+pub data Showing { fly: Damselfly, occasion: Occasion }
 
 pub var showing: Showing? = none
 
@@ -132,7 +134,14 @@ pub fn show(id: Id) {
 
 fn showing_in(newest: Game, id: Id) -> Showing? {
   fly = try newest.book.get(id)
-  if fly.is_released { none } else { Showing { fly, collector: newest.gallery.size } }
+  if fly.is_released { none } else { Showing { fly, occasion: :collector(newest.gallery.size) } }
+}
+
+pub fn hold_up(id: Id) {
+  seen = @game
+  (design, fly) = (@aim else return, seen.book.get(id) else return)
+  if fly.is_released { return }
+  if play_on(seen, it => _ = it.hold_up(id)) { @showing = Showing { fly, occasion: :design(design) } }
 }
 
 pub fn end_showing() { @showing = none }
@@ -155,7 +164,8 @@ pub action discard(design: Design) {
   skip if running
 
   seen = @game
-  detail = "“{design.title}” will be gone for good."
+  loss = if design.window is none { "" } else { ", and its window will come down" }
+  detail = "“{design.title}” will be gone for good{loss}."
   if await dialog.confirm(
     "Discard this design?",
     detail: detail,

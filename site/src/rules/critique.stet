@@ -1,5 +1,5 @@
 // All that a collector makes of one damselfly.
-import ./collectors { Commission }
+import ./collectors { Emblem }
 import ./damselfly { Damselfly }
 import ./judge { Verdict, judge }
 import ./picture { fold }
@@ -8,17 +8,17 @@ import ./wings { grow }
 
 pub data Critique { verdict: Verdict, remarks: List<Remark> }
 
-pub fn critique(fly: Damselfly, request: Commission) -> Critique {
-  // This is the verdict that the player sees, and `Game.show` claims to act on the same one.
-  claim result.verdict == judge(fold(grow(fly.genome, fly.diet)), request.emblem.picture())
+pub fn critique(fly: Damselfly, wanted: Emblem) -> Critique {
+  // This is the verdict that the player sees, and `Game.show` and `Game.hold_up` act on the same one.
+  claim result.verdict == judge(fold(grow(fly.genome, fly.diet)), wanted.picture())
 
   // The words, too, come from the two pictures alone.
   claim identical(
     result.remarks,
-    remarks(fold(grow(fly.genome, fly.diet)), request.emblem.picture(), result.verdict),
+    remarks(fold(grow(fly.genome, fly.diet)), wanted.picture(), result.verdict),
   )
 
-  (shown, emblem) = (fold(fly.wings()), request.emblem.picture())
+  (shown, emblem) = (fold(fly.wings()), wanted.picture())
   verdict = judge(shown, emblem)
   Critique { remarks: remarks(shown, emblem, verdict), verdict }
 }

@@ -69,15 +69,19 @@ view DesignCard(design: Design) {
     <div class="about">
       <h3>{design.title}</h3>
       <small>"Fed {design.sketch.diet.in_words()}"</small>
-      <button
-        class="small"
-        class.primary={@is_aim}
-        aria-label="Aim at {design.title}"
-        aria-pressed={@is_aim}
-        on.click={if @is_aim { studio.drop_aim() } else { studio.aim_at(design) }}
-      >
-        <Icon name={icons.target}/>"Aim"
-      </button>
+      if design.window is some(id) {
+        if studio.game.book.get(id) is some(fly) { <span class="badge primary">"Lit by {fly.name}"</span> }
+      } else {
+        <button
+          class="small"
+          class.primary={@is_aim}
+          aria-label="Aim at {design.title}"
+          aria-pressed={@is_aim}
+          on.click={if @is_aim { studio.drop_aim() } else { studio.aim_at(design) }}
+        >
+          <Icon name={icons.target}/>"Aim"
+        </button>
+      }
     </div>
     <div class="actions">
       <button

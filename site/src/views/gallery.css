@@ -1,4 +1,5 @@
 .end { margin-inline-start: auto }
+.own { display: grid; gap: 1rem; padding-top: 1rem; border-top: 1px solid var(--border) }
 
 ol {
   display: grid;
@@ -14,5 +15,5 @@ li { display: grid; align-content: start; margin: 0; text-align: center }
 .niche :global(button) { position: absolute; right: 0.3rem; bottom: 0.3rem }
 li > :global(button) { justify-self: center }
 .unlit { align-items: center; background: #181326; color: #6b5f88; font: 2.5rem var(--font-heading) }
-h3 { margin: 0.45rem 0 0.1rem; font-size: 1rem; line-height: 1.2 }
+h3 { margin: 0.45rem 0 0.1rem; font-size: 1rem; line-height: 1.2; overflow-wrap: anywhere }
 small { color: var(--muted-foreground); font-size: 0.75rem }

@@ -1,4 +1,4 @@
-// The portraits of the damselflies that satisfied collectors.
+// The portraits of the damselflies that satisfied collectors, or lit the player's designs.
 import ../rules/collectors { regulars }
 import ../rules/commissions { commission }
 import ../rules/damselfly { Damselfly }
@@ -23,7 +23,7 @@ pub view Gallery() {
   </header>
   <ol>
     for number, id in @finished key number {
-      <LitWindow number={number} fly={studio.game.book[id]}/>
+      <CollectorsWindow number={number} fly={studio.game.book[id]}/>
     }
     for number in @finished.size..regulars.size {
       <li>
@@ -33,19 +33,47 @@ pub view Gallery() {
       </li>
     }
   </ol>
+  <OwnWindows/>
 }
 
-view LitWindow(number: Size, fly: Damselfly) {
+view OwnWindows() {
+  live designs = studio.game.portfolio.designs
+
+  <section class="own" aria-label="Your own windows">
+    <header class="heading">
+      <h2>"Your own windows"</h2>
+      if @designs.all(it => it.window is none) {
+        <p class="muted">"Each design that you breed from the drawing board will hang here."</p>
+      }
+    </header>
+    <ol>
+      for design in @designs {
+        fly = studio.game.book.get(design.window else continue) else continue
+        <LitWindow title={design.title} fly={fly}>
+          <small>"{fly.name}, {fly.rank().lower_ascii()}"</small>
+        </LitWindow>
+      }
+    </ol>
+  </section>
+}
+
+view CollectorsWindow(number: Size, fly: Damselfly) {
   live request = commission(number)
 
+  <LitWindow title={@request.emblem.title} fly={fly}>
+    <small>"{fly.name}, generation {fly.generation}"</small>
+    <small>{@request.collector}</small>
+  </LitWindow>
+}
+
+view LitWindow(title: Str, fly: Damselfly, children: view()) {
   <li>
     <div class="niche">
       <Portrait genome={fly.genome} diet={fly.diet} label="{fly.name}'s picture" height={480}/>
       <SaveButton fly={fly}/>
     </div>
-    <h3>{@request.emblem.title}</h3>
-    <small>"{fly.name}, generation {fly.generation}"</small>
-    <small>{@request.collector}</small>
+    <h3>{title}</h3>
+    children()
     <SketchButton name={fly.name} genome={fly.genome} diet={fly.diet}/>
   </li>
 }

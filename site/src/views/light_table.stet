@@ -7,7 +7,7 @@ import ./perches { Perches }
 import ./save_button { SaveButton }
 import ./sketch_button { SketchButton }
 import ./specimen { Specimen }
-import ./visit { ShowButton }
+import ./visit { HoldUpButton, ShowButton }
 
 pub view LightTable() {
   live pair = studio.game.light_table
@@ -43,7 +43,10 @@ view Label(id: Id, fly: Damselfly) {
     </header>
     <p>{lineage(fly, studio.game.book)}</p>
     <GeneCard genome={fly.genome} recipe={studio.recipe}/>
-    <footer><SketchButton name={fly.name} genome={fly.genome} diet={fly.diet}/></footer>
+    <footer>
+      <SketchButton name={fly.name} genome={fly.genome} diet={fly.diet}/>
+      if studio.aim is not none { <HoldUpButton id={id} fly={fly} class="small"/> }
+    </footer>
   </article>
 }
 

@@ -12,7 +12,7 @@ import ./gene_card { Drop, GeneCard, Pips }
 import ./sketch_button { SketchButton }
 import ./specimen { Specimen }
 import ./swimmer { Swimmer }
-import ./visit { ShowButton }
+import ./visit { HoldUpButton, ShowButton }
 
 pub view Pond() {
   if studio.game.pond is some(clutch) {
@@ -116,6 +116,7 @@ view Emerged(id: Id) {
       if not fly.is_released { <ShowButton id={id} fly={fly}/> }
       <button on.click={studio.enter(:light_table)}>"Go to the light table"</button>
     </div>
+    if studio.aim is not none and not fly.is_released { <HoldUpButton id={id} fly={fly}/> }
 
     // Words go where "Let it emerge" was, so that a double click on that does nothing more.
     <p class="next muted">

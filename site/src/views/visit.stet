@@ -1,6 +1,7 @@
-// A collector looks at a damselfly, and either points out where it misses or is delighted.
+// A collector looks at a damselfly, and either points out where it misses or is delighted. One
+// that's held up to a design gets the same verdict.
 import widgets/dialog
-import ../rules/collectors { Commission, regulars }
+import ../rules/collectors { Commission, Emblem, regulars }
 import ../rules/commissions { commission }
 import ../rules/critique { Critique, critique }
 import ../rules/damselfly { Damselfly, Id }
@@ -13,36 +14,50 @@ pub view ShowButton(id: Id, fly: Damselfly, ...button) {
   </button>
 }
 
+pub view HoldUpButton(id: Id, fly: Damselfly, ...button) {
+  <button aria-label="Hold up to your design: {fly.name}" on.click={studio.hold_up(id)} ...>
+    "Hold up to your design"
+  </button>
+}
+
 pub view Visit(showing: Showing) {
-  live request = commission(showing.collector)
-  live opinion = critique(showing.fly, @request)
+  live emblem = match showing.occasion {
+    :collector(number) => commission(number).emblem
+    :design(design) => design.emblem()
+  }
+
+  live heading = match showing.occasion {
+    :collector(number) => commission(number).collector
+    :design(design) => design.title
+  }
+
+  live opinion = critique(showing.fly, @emblem)
 
   <dialog.AlertDialog
     class="visit"
-    aria-label="The collector's verdict"
+    aria-label={
+      if showing.occasion is :design(_) { "The verdict" } else { "The collector's verdict" }
+    }
     on.close={studio.end_showing()}
   >
-    if @opinion.verdict.is_accepted() {
-      <Delight fly={showing.fly} request={@request} number={showing.collector}/>
+    if not @opinion.verdict.is_accepted() {
+      <Refusal fly={showing.fly} emblem={@emblem} heading={@heading} opinion={@opinion}/>
+    } else if showing.occasion is :collector(number) {
+      <Delight fly={showing.fly} request={commission(number)} number={number}/>
     } else {
-      <Refusal fly={showing.fly} request={@request} opinion={@opinion}/>
+      <Lighting fly={showing.fly} title={@heading}/>
     }
   </dialog.AlertDialog>
 }
 
-view Refusal(fly: Damselfly, request: Commission, opinion: Critique) {
+view Refusal(fly: Damselfly, emblem: Emblem, heading: Str, opinion: Critique) {
   var shows_marks = true
 
   <div class="verdict">
     <div class="side-by-side">
       <figure>
         <div class="niche">
-          <Portrait
-            genome={request.emblem.genome}
-            diet={request.emblem.diet}
-            label="What's wanted"
-            height={640}
-          />
+          <Portrait genome={emblem.genome} diet={emblem.diet} label="What's wanted" height={640}/>
         </div>
         <figcaption>"The emblem"</figcaption>
       </figure>
@@ -60,7 +75,7 @@ view Refusal(fly: Damselfly, request: Commission, opinion: Critique) {
       </figure>
     </div>
     <div class="words">
-      <p class="eyebrow">{request.collector}</p>
+      <p class="eyebrow">{heading}</p>
       <h2>{reaction(opinion.verdict.likeness)}</h2>
       <p class="likeness">
         <meter min="0" max="100" value={opinion.verdict.likeness} aria-label="Likeness"></meter>
@@ -114,6 +129,22 @@ view Delight(fly: Damselfly, request: Commission, number: Size) {
       <button class="primary" autofocus on.click={studio.end_showing()}>
         "Meet the next collector"
       </button>
+    </div>
+  </div>
+}
+
+view Lighting(fly: Damselfly, title: Str) {
+  <div class="verdict">
+    <div class="niche triumph">
+      <Portrait genome={fly.genome} diet={fly.diet} label="What's shown" height={800}/>
+    </div>
+    <div class="words">
+      <p class="eyebrow">"Your design is lit"</p>
+      <h2>{title}</h2>
+      <p>
+        "{fly.name} stays with you, and a portrait goes up among your own windows in the gallery."
+      </p>
+      <button class="primary" autofocus on.click={studio.end_showing()}>"Carry on"</button>
     </div>
   </div>
 }

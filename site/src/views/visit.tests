@@ -38,7 +38,7 @@ fn is_dotted(tab: BrowserTab, x: F64, y: F64) -> Bool {
 test "each remark has a pin at its spot" {
   tab = open_game(Game())
   tab.click("Show Marigold to the collector")
-  for remark in critique(Game().book[1], regulars[0]).remarks {
+  for remark in critique(Game().book[1], regulars[0].emblem).remarks {
     for step in 0..12 {
       offset = point(0.0, 3.2).turned(30.0 * F64(step))
       expect is_white(tab, remark.spot.x + offset.x, remark.spot.y + offset.y)
@@ -86,7 +86,7 @@ test "every spot that misses has a dot, and the others are left as they were" {
   tab = open_game(Game())
   tab.click("Show Marigold to the collector")
   canvas = find_canvas(tab, role(:img, "What's shown"), -68.0, 132.0)
-  opinion = critique(Game().book[1], regulars[0])
+  opinion = critique(Game().book[1], regulars[0].emblem)
   var others = List<(Size, Light)>()
   for i, spot in spots {
     if opinion.remarks.any(pin => pin.spot.distance(spot) < 5.5) { continue }
