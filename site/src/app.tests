@@ -2,10 +2,11 @@ import json
 import test_tabs { BrowserTab, TabStorageArea, css, open_blank_tab, open_tab, role, wait }
 import ./paint/pixels { expect_portrait }
 import ./rules/game { Game }
-import ./rules/pigment { Pigment }
-import ./rules/samples { game_with_one_emblem }
+import ./rules/pigment { Diet, Pigment }
+import ./rules/samples { aiming, game_with_one_emblem, game_with_own_window, sunburst, the_moon }
 import ./rules/saving { first_release }
-import ./steps { on_table, open_game, open_save, saved_game }
+import ./rules/sketch { sketch_of }
+import ./steps { at_board, on_table, open_game, open_save, saved_game }
 
 with test_tabs
 
@@ -64,6 +65,14 @@ test "the field guide explains a gene card's letters and italics" {
   }
 
   expect tab.has_text(role(:dialog), "italics")
+}
+
+test "the field guide explains the drawing board" {
+  tab = open_game(Game())
+  tab.click("Field guide")
+  for words in ["drawing board", "up to 24 sketches", "Aim at a design", "Hold an adult up"] {
+    expect tab.has_text(role(:dialog), words)
+  }
 }
 
 // A test can't kill its browser, but `:unsent` is the one area that's promised to outlast that.
@@ -183,7 +192,65 @@ test "every room fits a phone" {
   }
 }
 
+test "the longest titles fit a phone, in every room and dialog" {
+  set_time_limit(180s)
+  (first, second) = ("W".repeat(40), "M".repeat(40))
+  var game = aiming(game_with_one_emblem(), first, the_moon())
+  expect game.hold_up(5)
+  game = aiming(game, second, sketch_of(game.book[5].genome, Diet { azure: 2, gold: 2 }))
+  tab = open_game(game)
+  tab.resize(360, 740)
+  for control in [
+    "Pond", "Gallery", "Drawing board", "Copy to the board: {first}", "Keep as a design",
+    "Discard {first}", "Cancel", "Light table", "Hold up to your design: Marina", "Keep breeding",
+    "Hold up to your design: Saffron",
+  ] {
+    tab.click(control)
+    expect not tab.overflows_horizontally(css("html"))
+    if tab.count(css("dialog")) > 0 { expect not tab.overflows_horizontally(css("dialog")) }
+  }
+
+  expect tab.is_visible("Your design is lit")
+}
+
+// Presses Tab until a control has the focus, and then presses a key on it.
+fn tab_to(tab: BrowserTab, control: Str, key: Str = "enter") {
+  for _ in 0..60 {
+    if tab.is_focused(control) { return tab.press(key) }
+    tab.press("tab")
+  }
+
+  panic("the keyboard can't reach {control}")
+}
+
+test "a design can be sketched, kept, aimed at, lit and discarded by keyboard alone" {
+  set_time_limit(180s)
+  tab = open_game(Game())
+  tab_to(tab, "Sketch this: Marigold")
+  tab_to(tab, "Front pattern: orb", key: "right")
+  expect tab.is_checked("Front pattern: moon") and tab.is_focused("Front pattern: moon")
+  tab.press("left")
+  tab_to(tab, "One less gold meal", key: "space")
+  tab_to(tab, "Title", key: "m")
+  tab.press("enter")
+  tab_to(tab, "Aim at m")
+  tab_to(tab, "Drawing board", key: "home")
+  tab_to(tab, "Hold up to your design: Marigold")
+  tab_to(tab, "Carry on")
+  [design] = saved_game(tab).portfolio.designs else panic("there isn't just one design")
+  expect design.window == 1 and design.sketch.diet == Diet { azure: 2, gold: 2 }
+  tab_to(tab, "Light table", key: "end")
+  tab_to(tab, "Discard m")
+  tab_to(tab, "Discard it")
+  expect saved_game(tab).portfolio.designs == []
+}
+
 test "random clicks break nothing" {
   set_time_limit(180s)
   open_game(game_with_one_emblem()).run_random_steps(60)
+}
+
+test "random clicks break nothing at the drawing board, with a window and an aim" {
+  set_time_limit(180s)
+  at_board(aiming(game_with_own_window(), "Sunburst", sunburst())).run_random_steps(60)
 }

@@ -1,6 +1,7 @@
 // How to play, with every pattern and tint on show.
 import widgets/dialog
 import ../rules/color_names { name_of }
+import ../rules/designs { most_designs }
 import ../rules/genes { Genome, both, gene, wing_genes }
 import ../rules/pattern { Pattern }
 import ../rules/pigment { Diet, Pigment, appetite }
@@ -49,6 +50,21 @@ pub view FieldGuide(on.close) {
     <p>
       "A nymph eats up to {appetite} meals, and each deepens one pigment for life. "
       "Its own young start pale again, so only the one that's for the collector needs feeding."
+    </p>
+    <h3>"Design your own"</h3>
+    <p>
+      "At the drawing board you can sketch any traits that your wild damselflies can give, "
+      "and try meals on them. “Sketch this” starts from an adult or a nymph. "
+      "You can keep up to {most_designs} sketches as designs."
+    </p>
+    <p>
+      "Aim at a design, and the gene marks and the odds follow it in place of the recipe. "
+      "The pond says which meals each nymph still needs. Opening the recipe drops the aim."
+    </p>
+    <p>
+      "Hold an adult up to your aim, and it's judged as a collector would judge it. "
+      "If it passes, its portrait hangs among your own windows until you discard the design. "
+      "The collector goes on waiting."
     </p>
   </dialog.Dialog>
 }
