@@ -1,4 +1,5 @@
-form { display: grid; grid-template-columns: minmax(0, 1fr) auto; align-items: end; gap: 0.5rem; padding: 0.6rem 0.75rem 0.75rem }
+form { display: grid; grid-template-columns: minmax(0, 1fr) auto; gap: 0.5rem; padding: 0.6rem 0.75rem 0.75rem }
+form button { align-self: end }
 form .alert { grid-column: 1 / -1; overflow-wrap: anywhere }
 
 .designs { display: grid; gap: 0.5rem; outline: 0 }
