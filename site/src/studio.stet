@@ -44,8 +44,11 @@ pub live request = commission(@game.gallery.size)
 pub live aim = @game.portfolio.aimed()
 
 // The genes to mark damselflies against, while the player has the recipe open or has an aim.
-pub live recipe: Genome? =
-  if @game.is_recipe_open { @request.emblem.genome } else { @aim.map(it => it.sketch.genome()) }
+pub live recipe: Genome? = if @game.is_recipe_open {
+  @request.emblem.genome
+} else {
+  @aim.map(it => it.sketch.genome())
+}
 
 pub live recipe_name = if @aim is none { "the recipe" } else { "your design" }
 
@@ -141,7 +144,9 @@ pub fn hold_up(id: Id) {
   seen = @game
   (design, fly) = (@aim else return, seen.book.get(id) else return)
   if fly.is_released { return }
-  if play_on(seen, it => _ = it.hold_up(id)) { @showing = Showing { fly, occasion: :design(design) } }
+  if play_on(seen, it => _ = it.hold_up(id)) {
+    @showing = Showing { fly, occasion: :design(design) }
+  }
 }
 
 pub fn end_showing() { @showing = none }

@@ -9,7 +9,8 @@ import ./wings { grow }
 pub data Critique { verdict: Verdict, remarks: List<Remark> }
 
 pub fn critique(fly: Damselfly, wanted: Emblem) -> Critique {
-  // This is the verdict that the player sees, and `Game.show` and `Game.hold_up` act on the same one.
+  // This is the verdict that the player sees, and `Game.show` and `Game.hold_up` act on the same
+  // one.
   claim result.verdict == judge(fold(grow(fly.genome, fly.diet)), wanted.picture())
 
   // The words, too, come from the two pictures alone.

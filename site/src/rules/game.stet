@@ -14,7 +14,7 @@ import ./names { name_for }
 import ./picture { fold }
 import ./pigment { Diet, Pigment }
 import ./sketch { Sketch }
-import ./stock { can_breed, unstocked }
+import ./stock { can_breed, newcomers_take_nothing_away, unstocked }
 import ./wild { founders }
 import ./wings { grow }
 
@@ -80,7 +80,9 @@ pub type Game {
   claim every id in @gallery { id < @book.size }
   // The wild stock can give every trait of every design.
   claim every design in @portfolio.designs { can_breed(@book, design.sketch) }
-  claim every design in @portfolio.designs { if design.window is some(id) { id < @book.size } }
+  claim every design in @portfolio.designs {
+    if design.window is some(id) { id < @book.size }
+  }
   // The gene marks follow one thing at a time.
   claim @portfolio.aimed() is none or not @is_recipe_open
   claim every method { keeps_wings(old @book, @book) }
@@ -109,8 +111,12 @@ pub type Game {
     }
   }
   // No other move touches a design, or the aim.
-  claim every method except [keep, discard, hold_up] { @portfolio.designs == old @portfolio.designs }
-  claim every method except [aim_at, drop_aim, open_recipe, discard, hold_up] { @portfolio.aimed() == old @portfolio.aimed() }
+  claim every method except [keep, discard, hold_up] {
+    @portfolio.designs == old @portfolio.designs
+  }
+  claim every method except [aim_at, drop_aim, open_recipe, discard, hold_up] {
+    @portfolio.aimed() == old @portfolio.aimed()
+  }
 
 pub Game is Json
 
@@ -310,6 +316,10 @@ pub fn Game.show(edit self, id: Id) -> Bool {
   @is_recipe_open = false
   if commission(@gallery.size).gift is some(gift) {
     @book.push(Damselfly { name: gift.name, genome: gift.genome, diet: gift.diet })
+    prove every design in @portfolio.designs { can_breed(@book, design.sketch) } by {
+      newcomers_take_nothing_away(old @book, @book, design.sketch)
+    }
+
     @light_table = @light_table.choosing(id).choosing(@book.size - 1)
   }
 
@@ -340,7 +350,8 @@ pub fn Game.discard(edit self, design: Design) {
   claim not @portfolio.designs.has(design)
   claim every other in old @portfolio.designs { other == design or @portfolio.designs.has(other) }
   claim every other in @portfolio.designs { old @portfolio.designs.has(other) }
-  claim @portfolio.aimed() == (if old @portfolio.aimed() == design { none } else { old @portfolio.aimed() })
+  claim @portfolio.aimed()
+    == (if old @portfolio.aimed() == design { none } else { old @portfolio.aimed() })
   claim identical(self, Game { ..old self, portfolio: @portfolio })
 
   @portfolio.discard(design)
@@ -377,7 +388,11 @@ pub fn Game.hold_up(edit self, id: Id) -> Bool {
   claim @portfolio.designs.size == old @portfolio.designs.size
   claim every place, design in old @portfolio.designs {
     @portfolio.designs[place]
-      == (if result and old @portfolio.aimed() == design { Design { ..design, window: id } } else { design })
+      == (if result and old @portfolio.aimed() == design {
+        Design { ..design, window: id }
+      } else {
+        design
+      })
   }
 
   claim identical(self, Game { ..old self, portfolio: @portfolio })

@@ -2,7 +2,7 @@
 must only panic explicitly
 
 import ./damselfly { Damselfly }
-import ./genes { Lean }
+import ./genes { Gene, Genome, Lean, WingGenes, gene }
 import ./pattern { Pattern }
 import ./pigment { Pigment }
 import ./sketch { Sketch, Steps, WingSketch }
@@ -55,4 +55,60 @@ fn gives_side(book: [Damselfly], wing: Wing, side: WingSketch) -> Bool {
     and gives_tint(book, wing, side.first_tint)
     and gives_tint(book, wing, side.second_tint)
     and gives_lean(book, wing, side.lean_steps)
+}
+
+pub proof fn newcomers_take_nothing_away(before: [Damselfly], after: [Damselfly], sketch: Sketch) {
+  require after.starts_with(before)
+  claim if can_breed(before, sketch) { can_breed(after, sketch) }
+}
+
+// A sketch is allowed just when some damselfly could show it with nothing but wild copies of genes.
+pub proof fn allows_just_what_wild_copies_can_show(book: [Damselfly], sketch: Sketch) {
+  claim can_breed(book, sketch) == (any genome: Genome {
+    genome.looks_like(sketch.genome()) and has_wild_copies(genome, book)
+  })
+
+  found = Genome {
+    front: wild_genes(book, :front, sketch.front),
+    back: wild_genes(book, :back, sketch.back),
+  }
+
+  prove if can_breed(book, sketch) {
+    found.looks_like(sketch.genome()) and has_wild_copies(found, book)
+  }
+
+  prove every genome: Genome {
+    if genome.looks_like(sketch.genome()) and has_wild_copies(genome, book) {
+      can_breed(book, sketch)
+    }
+  }
+}
+
+spec fn has_wild_copies(genome: Genome, book: [Damselfly]) -> Bool {
+  (front, back) = (genome.front, genome.back)
+  is_wild_gene(front.pattern, book, it => it.front.pattern)
+    and is_wild_gene(front.tint, book, it => it.front.tint)
+    and is_wild_gene(front.lean, book, it => it.front.lean)
+    and is_wild_gene(back.pattern, book, it => it.back.pattern)
+    and is_wild_gene(back.tint, book, it => it.back.tint)
+    and is_wild_gene(back.lean, book, it => it.back.lean)
+}
+
+spec fn is_wild_gene<T: Equal>(
+  copies: Gene<T>,
+  book: [Damselfly],
+  of: fn(Genome) -> Gene<T>,
+) -> Bool {
+  (any fly in book {
+    fly.parents is none and of(fly.genome).has(copies.from_mother)
+  })
+    and (any fly in book {
+      fly.parents is none and of(fly.genome).has(copies.from_father)
+    })
+}
+
+// Where no wild copy is upright, a left and a right have to cancel.
+spec fn wild_genes(book: [Damselfly], wing: Wing, side: WingSketch) -> WingGenes {
+  if side.lean_steps != 0 or carries(book, wing, :upright) { return side.genes() }
+  WingGenes { ..side.genes(), lean: gene(:left, :right) }
 }

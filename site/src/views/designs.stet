@@ -70,7 +70,9 @@ view DesignCard(design: Design) {
       <h3>{design.title}</h3>
       <small>"Fed {design.sketch.diet.in_words()}"</small>
       if design.window is some(id) {
-        if studio.game.book.get(id) is some(fly) { <span class="badge primary">"Lit by {fly.name}"</span> }
+        if studio.game.book.get(id) is some(fly) {
+          <span class="badge primary">"Lit by {fly.name}"</span>
+        }
       } else {
         <button
           class="small"
