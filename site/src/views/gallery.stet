@@ -49,7 +49,7 @@ view OwnWindows() {
     <ol>
       for design in @designs {
         fly = studio.game.book.get(design.window else continue) else continue
-        <LitWindow title={design.title} fly={fly}>
+        <LitWindow title={design.title} fly={fly} is_lazy={true}>
           <small>"{fly.name}, {fly.rank().lower_ascii()}"</small>
         </LitWindow>
       }
@@ -66,10 +66,16 @@ view CollectorsWindow(number: Size, fly: Damselfly) {
   </LitWindow>
 }
 
-view LitWindow(title: Str, fly: Damselfly, children: view()) {
+view LitWindow(title: Str, fly: Damselfly, children: view(), is_lazy: Bool = false) {
   <li>
     <div class="niche">
-      <Portrait genome={fly.genome} diet={fly.diet} label="{fly.name}'s picture" height={480}/>
+      <Portrait
+        genome={fly.genome}
+        diet={fly.diet}
+        label="{fly.name}'s picture"
+        height={480}
+        is_lazy={is_lazy}
+      />
       <SaveButton fly={fly}/>
     </div>
     <h3>{title}</h3>

@@ -1,6 +1,6 @@
 // Holding a damselfly up to the aim, and the window that it may light.
 import json
-import test_tabs { BrowserTab, css, role }
+import test_tabs { BrowserTab, css, role, wait }
 import ../paint/pixels { expect_portrait, find_canvas }
 import ../rules/collectors { regulars }
 import ../rules/game { Game }
@@ -42,6 +42,7 @@ test "the first release's save can keep the moon, light it, and discard it, with
   click_all(tab, ["Light table", "Choose Ember", "Choose Selene", "Release Saffron"])
   tab.reload()
   tab.click("Gallery")
+  wait(1s)
   expect_portrait(tab, css(".own canvas"), first.book[5].wings())
 
   click_all(tab, ["Drawing board", "Discard My moon"])
@@ -94,6 +95,7 @@ test "a design's window shows its own damselfly, even one that wouldn't pass tod
   tab = open_save(json.encode(game_with_own_window()).replace(`"window":5`, `"window":2`))
   tab.click("Gallery")
   expect own_windows(tab) == ["My moon", "Ember, wild"]
+  wait(1s)
   expect_portrait(tab, css(".own canvas"), Game().book[2].wings())
 }
 
