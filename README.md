@@ -1,6 +1,6 @@
 # Stained Glass Damselflies
 
-A game in a web page. You breed damselflies whose wings look like scattered glass when they're spread, and make a picture when all four fold over one another. Eight collectors ask for emblems, such as a green moon on amber, and after them travelers come without end.
+A game in a web page. You breed damselflies whose wings look like scattered glass when they're spread, and make a picture when all four fold over one another. Eight collectors ask for emblems, such as a green moon on amber, and after them travelers come without end. You can also design emblems of your own, and breed toward those.
 
 It's written in Stet, whose pages are experimental, and it has been tried only in Chromium.
 
@@ -51,10 +51,17 @@ So a pigment that's wrong as well goes unmentioned until the shape and the angle
 - **A move lights a window only when its collector accepts the damselfly,** whatever the gallery held before, and no move puts one out. The next collector's gift joins your stock as it's lit.
 - **A meal goes to one nymph and one pigment.** It deepens the stain that a tint gene makes of that pigment, and changes no other. A nymph eats it exactly when it has had fewer than five and has a gene for that pigment. Nymphs hatch unfed, and each emerges at most once, as an adult with its own genes, meals and parents. Those never change.
 - **A wild damselfly can't be released,** and the light table always has two different ones on it. Choosing one that's at home puts it there. No move but a release sends a damselfly away, and none but emerging or a gift adds one.
+- **Every design has only traits that wild copies of genes can show,** and only meals of its own pigments, whatever moves follow. A sketch passes that test exactly when some damselfly could show it with nothing but copies that the game's wild ones carry. That pairings can bring those copies together is only tested.
+- **A design is true to life.** A damselfly with its traits and meals has exactly its picture, whatever genes it hides. A sketch of an adult or a nymph has the traits that it shows, and its meals of each pigment that it has a gene for.
+- **A sketch is kept exactly when the rules above allow it,** under its trimmed title, and a refusal changes nothing. After that only its own window is ever added to a design, and only discarding it takes either away.
+- **Nothing done with a design changes a damselfly, a nymph, the light table or the collectors' gallery.** That covers keeping, discarding, aiming, dropping the aim and holding up. Sketching isn't a move, and that it saves nothing is only tested.
+- **A move lights a design only for a damselfly whose folded picture passes.** Holding one up lights the aim exactly when it's at home and a collector would accept it for that emblem.
+- **The aim is one unlit design, and the recipe is shut meanwhile.** It changes only when you aim at another, drop it, open the recipe, or light or discard that design.
+- **The meals that a nymph is said to need** are ones that it has the room and the genes for, and bring it to just the design's meals. It's said that it can't have them only if no meals would. The wording is only tested.
 
 ### Where the proofs stop
 
-- They're about calls that return. No move can overflow or index out of range in game.stet, but nothing proves that the geometry, the judge or a view never panics.
+- They're about calls that return. No move can overflow or index out of range in game.stet or designs.stet, but nothing proves that the geometry, the judge or a view never panics.
 - They take as given the outlines of the shards and patterns, which of those a spot is inside, the color of unstained glass, and the color that a diet gives one copy of a tint. Those are only tested.
 - They're about moves in one game. That the page saves them, makes each on the game that you saw, and replaces the game only when you start over, is only tested.
 - They say nothing of what's drawn, and they trust the browser's random numbers to be even.
@@ -68,20 +75,25 @@ A save is refused if it can't be read, or if any of these is false. The page say
 - Each nymph that has emerged is its own adult in the book.
 - No wild damselfly is released, and the two on the light table are at home.
 - Each window's damselfly is in the stud book, whether the window is a collector's or a design's.
-- The wild stock can give every trait of every design.
+- The wild stock can give every trait of every design, and its meals are of its own pigments.
+- There are at most 24 designs, no two alike, with titles of 1 to 40 characters.
+- The aim is an unlit design, and the recipe is shut while there is one.
 
-A saved gallery is trusted, so that a release which changes an emblem, the glass or the judge costs nobody their game. A window whose damselfly wouldn't pass today stays lit, and shows the picture of that damselfly's own wings. Play goes on from the next collector. Nor are a save's wild damselflies compared with the real ones. A forger cheats only themselves.
+A saved gallery is trusted, so that a release which changes an emblem, the glass or the judge costs nobody their game. A window whose damselfly wouldn't pass today stays lit, and shows the picture of that damselfly's own wings. Play goes on from the next collector. A design's window is trusted in the same way. Nor are a save's wild damselflies compared with the real ones. A forger cheats only themselves.
 
 ### Only tested
 
-- The canvas shows the picture that's judged. Tests compare pixels with the rules, away from the veins, for the light table both spread and folded, the perches, the emblem, a nymph's wing pads, a new adult, both verdicts, the gallery, the field guide and the downloaded file.
+- The canvas shows the picture that's judged. Tests compare pixels with the rules, away from the veins, for the light table both spread and folded, the perches, the emblem, a nymph's wing pads, a new adult, both verdicts, the gallery, the board, a design, the aim, the field guide and the downloaded file.
 - A collector's words, dots, pins and percentage, and which pigments they blame. A regular's recipe is blamed on its shape if one pattern is changed, on its angle if one lean is, and on pigments if only its meals are.
 - The grid of spots covers a wing at every angle that it can rest at.
 - The six marks on a gene card agree with the recipe that's proved to work.
 - The odds at the light table, which are compared with hatching all 4,096 possible eggs.
+- The forecast says that a pair lacks a lean just when no two of their copies add up to it.
+- What the board offers, and that it can be bred. A test draws sketches from those choices at each of the eight requests, breeds each from the wild stock by real moves with chosen coins, and lights it.
+- The marks, odds, forecast and order follow the aim, and a damselfly that's held up gets a collector's words and dots.
 - The wild stock has every gene that the open emblem needs, and its meals can be fed, for the first 200 collectors.
 - The eight regulars' emblems each need feeding, and no child of two wild damselflies has all their traits. A simple simulated player wins each in 2 to 12 clutches.
-- Saving, full storage, reading a save from the first release or with a window that wouldn't pass today, two tabs at once, a tab that missed another's save, a phone's width, and the rest of the page. No test crashes the browser. One checks that the game is in the storage area that outlasts a crash.
+- Saving, full storage, reading a save from the first release or with a window that wouldn't pass today, two tabs at once, a tab that missed another's save, a phone's width, the drawing board by keyboard, and the rest of the page. No test crashes the browser. One checks that the game is in the storage area that outlasts a crash.
 
 ## Where the brief was silent
 
@@ -97,14 +109,20 @@ A saved gallery is trusted, so that a release which changes an emblem, the glass
 - A game that an earlier release saved is played on from, and its text is left in `:local`. From the first move on, that release and this one no longer see each other's moves.
 - A collector tells that wings rest at the wrong angle only by their outline. So if the eclipse's front and back leans are swapped, they say that the shape is wrong or out of place.
 - A save whose nymph ate a pigment that it has no gene for is kept, since the first release could save that from two tabs, and the meal does nothing to its wings.
+- The sketch on the board isn't saved, and each tab has its own. A new board has Selene's traits and no meals. If another tab starts over, this tab's sketch stays, and can be kept only if the new stock can give it.
+- "Sketch this" is on the light table, in the pond and under each lit window. It leaves out a meal that did nothing to the wings, and the pond counts such a meal only as taking up room.
+- A title's characters are Unicode code points, so an emoji that's made of several counts as several. Two designs may have the same title.
+- The pond speaks only of meals, so a nymph with the wrong traits is still told which it needs. Its gene marks show the rest.
+- Dropping the aim leaves the recipe shut. Aiming and dropping can be undone, so they're made on the newest game, but aiming does nothing if another tab has lit or discarded that design.
+- A release from before the drawing board opens today's saves, but drops their designs at its next move.
 
 ## The code
 
 | In site/src | |
 |-|-|
-| rules/ | Light, genes, wings, judging and the game, with no vars or views. Start with wings.stet and picture.stet. |
+| rules/ | Light, genes, wings, judging, designs and the game, with no vars or views. Start with wings.stet and picture.stet. |
 | paint/ | The drawing, on 2D canvases |
-| views/ | The light table, the pond, the gallery and the dialogs |
+| views/ | The light table, the pond, the gallery, the drawing board and the dialogs |
 | studio.stet | The page's state |
 
-It uses Stet's look, tabs, dialogs, toasts, tooltips and icons. It leaves out extra/data_table, since a gene card is a fixed label of six cells with nothing to sort or filter, and widgets/shortcuts, since it has no keys beyond those of its ordinary controls.
+It uses Stet's look, tabs, dialogs, toasts, tooltips and icons. It leaves out extra/data_table, since a gene card is a fixed label of six cells with nothing to sort or filter, and widgets/shortcuts, since it has no keys beyond those of its ordinary controls. The board uses the browser's radio buttons and not widgets/menus, whose select would hide the pictures that a player is choosing among.
