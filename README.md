@@ -114,7 +114,7 @@ A saved gallery is trusted, so that a release which changes an emblem, the glass
 - A title's characters are Unicode code points, so an emoji that's made of several counts as several. Two designs may have the same title.
 - The pond speaks only of meals, so a nymph with the wrong traits is still told which it needs. Its gene marks show the rest.
 - Dropping the aim leaves the recipe shut. Aiming and dropping can be undone, so they're made on the newest game, but aiming does nothing if another tab has lit or discarded that design.
-- A release from before the drawing board opens today's saves, but drops their designs at its next move.
+- The release before the drawing board doesn't know about designs, so a move in it drops them from the save.
 
 ## The code
 
