@@ -9,6 +9,10 @@ It's written in Stet, whose pages are experimental, and it has been tried only i
     stet prove
     stet release        # writes the site to site/dist
 
+## An open question
+
+Should a design that needs a collector's gift outlast starting over? The ticket for "Keep my designs" asks for the player's designs to come along into what's otherwise just a new game. But every design has to be one that its game's wild damselflies can breed, and a save that breaks that rule is refused. So for now those designs stay behind, with a warning. To bring them, that rule would have to let a design wait until its gift comes again.
+
 ## How to play
 
 1. At the **light table**, choose two damselflies. Fold and spread their wings, read their genes, and pair them.
@@ -26,7 +30,15 @@ The fourth room is for emblems of your own.
 - **Aim** at one unlit design, which shuts the recipe. The gene marks, the odds, the forecast and the "Closest" order follow it, every room shows it, and the pond says which meals each nymph still needs for it. The aim ends when you drop it, open the recipe, or light or discard that design. Satisfying the collector leaves it alone.
 - **Hold up** an adult that's at home to the aim, for the verdict that a collector would give. If it passes, its own portrait hangs in the gallery under the design's title, apart from the collectors' windows. No collector moves on, and no gift comes. The window outlasts the damselfly's release, and comes down only if its design is discarded.
 
-Designs, the aim and their windows are saved. Starting over clears them, and the board.
+Designs, the aim and their windows are saved.
+
+## Starting over
+
+"Start over", in the gallery, asks first, and backing out changes nothing. It gives a new game and clears the board. If you have any designs, the question has a box, "Keep my designs", which is ticked each time that it opens.
+
+- **Ticked,** your designs come along in their order, with the same titles, traits and meals, and the page says how many did. They arrive unlit and there's no aim, so each can be aimed at and lit again. They count toward the 24, and can't be kept twice.
+- **A design that needs a collector's gift stays behind,** even so. A new game has only Selene, Marigold and Ember, so it can't breed a heart, a tide or any lean but upright, for example. The question names each such design, and a trait that can't be bred, before you accept.
+- **Unticked,** all your designs are lost, and the question says so.
 
 ## What a collector blames
 
