@@ -4,8 +4,9 @@ must only panic explicitly
 import json { Json }
 import unicode
 import ./collectors { Emblem }
-import ./damselfly { Id }
+import ./damselfly { Damselfly, Id }
 import ./sketch { Sketch }
+import ./stock { can_breed }
 import ./traits { Trait }
 
 pub const most_designs = 24
@@ -94,4 +95,11 @@ pub fn Portfolio.light_aim(edit self, id: Id) {
   place = @aim else return
   @aim = none
   @designs[place].window = id
+}
+
+// The designs that another stud book's wild stock can give, unlit and with no aim.
+pub fn Portfolio.carried_to(self, book: [Damselfly]) -> Portfolio {
+  Portfolio {
+    designs: @designs.filter(it => can_breed(book, it.sketch)).map(it => Design { ..it, window: none }),
+  }
 }

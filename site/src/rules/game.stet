@@ -15,6 +15,7 @@ import ./picture { fold }
 import ./pigment { Diet, Pigment }
 import ./sketch { Sketch }
 import ./stock { can_breed, newcomers_take_nothing_away, unstocked }
+import ./traits { Trait }
 import ./wild { founders }
 import ./wings { grow }
 
@@ -402,4 +403,41 @@ pub fn Game.hold_up(edit self, id: Id) -> Bool {
   if not judge(fold(@book[id].wings()), wanted).is_accepted() { return false }
   @portfolio.light_aim(id)
   true
+}
+
+// The game after starting over. It has no gifts yet, so a design that needs one can't come along.
+pub fn Game.started_over(self, keeps_designs: Bool) -> Game {
+  claim keeps_designs or identical(result, Game())
+  claim identical(result, Game { ..Game(), portfolio: result.portfolio })
+  claim result.portfolio.aimed() is none
+  claim if keeps_designs {
+    result.portfolio.designs
+      == @portfolio.designs
+        .filter(it => can_breed(founders, it.sketch))
+        .map(it => Design { title: it.title, sketch: it.sketch, window: none })
+  }
+
+  if keeps_designs { Game { ..Game(), portfolio: @portfolio.carried_to(founders) } } else { Game() }
+}
+
+// A design that a new game can't have, and the first of its traits that the founders can't give.
+pub data Stranded { key design: Design, lacked: Trait }
+
+pub fn Game.stranded_designs(self) -> List<Stranded> {
+  @portfolio.designs.filter_map(design => Stranded { design, lacked: try unstocked(founders, design.sketch) })
+}
+
+// A player who keeps their designs loses none without warning, and is warned of no other.
+pub proof fn a_design_comes_along_or_is_stranded(game: Game, design: Design) {
+  require game.portfolio.designs.has(design)
+  claim game.started_over(true).portfolio.designs.has(Design { ..design, window: none })
+    != game.stranded_designs().any(it => it.design == design)
+}
+
+pub proof fn a_design_comes_along_unchanged(game: Game, keeps_designs: Bool) {
+  claim every design in game.started_over(keeps_designs).portfolio.designs {
+    any before in game.portfolio.designs {
+      design.title == before.title and design.emblem().picture() == before.emblem().picture()
+    }
+  }
 }

@@ -30,6 +30,9 @@ pub fn sunburst() -> Sketch {
   Sketch(upright(:orb, :rose, :rose), upright(:rays, :rose, :gold), Diet { rose: 3, gold: 2 })
 }
 
+// Only Marina, who comes with the second collector, has a tide.
+pub fn sun_on_the_tide() -> Sketch { sunburst().with_side(:back, upright(:tide, :rose, :gold)) }
+
 // An egg that gets every first copy from both parents, or every second copy.
 pub fn egg(gives_first: Bool) -> Luck {
   toss = Toss { mother_gives_first: gives_first, father_gives_first: gives_first }
