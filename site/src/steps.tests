@@ -53,3 +53,7 @@ pub fn keep_as(tab: BrowserTab, title: Str) {
 }
 
 pub fn aim_of(tab: BrowserTab) -> Text? { tab.texts(css(".aim h2")).first() }
+
+pub fn click_all(tab: BrowserTab, controls: [Str]) {
+  for control in controls { tab.click(control) }
+}

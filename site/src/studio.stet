@@ -185,20 +185,14 @@ pub fn aim_at(design: Design) { @saved.change(it => it.aim_at(design)) }
 
 pub fn drop_aim() { @saved.change(it => it.drop_aim()) }
 
-pub action start_over() {
-  skip if running
-
-  seen = @game
-  detail = "Your gallery, your designs and every damselfly that you've bred will be gone for good."
-  if await dialog.confirm(
-    "Start over?",
-    detail: detail,
-    accept: "Let them all go",
-    is_destructive: true,
-  ) {
-    if not play_on(seen, it => it = Game()) { return }
-    release.stop()
-    @drawn = none
-    @room = :light_table
+// `seen` is the game that the player was asked about.
+pub fn start_over(seen: Game, keeps_designs: Bool) {
+  fresh = seen.started_over(keeps_designs)
+  if not play_on(seen, it => it = fresh) { return }
+  release.stop()
+  @drawn = none
+  @room = :light_table
+  if keeps_designs {
+    toasts.show("{fresh.portfolio.designs.size.with_noun("design", "designs")} came along.")
   }
 }

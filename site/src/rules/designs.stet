@@ -100,6 +100,8 @@ pub fn Portfolio.light_aim(edit self, id: Id) {
 // The designs that another stud book's wild stock can give, unlit and with no aim.
 pub fn Portfolio.carried_to(self, book: [Damselfly]) -> Portfolio {
   Portfolio {
-    designs: @designs.filter(it => can_breed(book, it.sketch)).map(it => Design { ..it, window: none }),
+    designs: @designs
+      .filter(it => can_breed(book, it.sketch))
+      .map(it => Design { ..it, window: none }),
   }
 }

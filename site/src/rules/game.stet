@@ -417,14 +417,21 @@ pub fn Game.started_over(self, keeps_designs: Bool) -> Game {
         .map(it => Design { title: it.title, sketch: it.sketch, window: none })
   }
 
-  if keeps_designs { Game { ..Game(), portfolio: @portfolio.carried_to(founders) } } else { Game() }
+  if keeps_designs {
+    Game { ..Game(), portfolio: @portfolio.carried_to(founders) }
+  } else {
+    Game()
+  }
 }
 
 // A design that a new game can't have, and the first of its traits that the founders can't give.
 pub data Stranded { key design: Design, lacked: Trait }
 
 pub fn Game.stranded_designs(self) -> List<Stranded> {
-  @portfolio.designs.filter_map(design => Stranded { design, lacked: try unstocked(founders, design.sketch) })
+  @portfolio.designs.filter_map(design => Stranded {
+    design,
+    lacked: try unstocked(founders, design.sketch),
+  })
 }
 
 // A player who keeps their designs loses none without warning, and is warned of no other.

@@ -2,12 +2,16 @@
 import ../rules/collectors { regulars }
 import ../rules/commissions { commission }
 import ../rules/damselfly { Damselfly }
+import ../rules/game { Game }
 import ../studio
 import ./portrait { Portrait }
 import ./save_button { SaveButton }
 import ./sketch_button { SketchButton }
+import ./start_over { StartOver }
 
 pub view Gallery() {
+  // While "Start over?" is open, this is the game as it was when that opened.
+  var asked_about: Game? = none
   live finished = studio.game.gallery
 
   <header class="heading">
@@ -19,7 +23,7 @@ pub view Gallery() {
         "You've bred {@finished.size.with_noun("emblem", "emblems")} for collectors."
       }
     </p>
-    <button class="ghost small end" on.click={studio.start_over()}>"Start over"</button>
+    <button class="ghost small end" on.click={@asked_about = studio.game}>"Start over"</button>
   </header>
   <ol>
     for number, id in @finished key number {
@@ -34,6 +38,7 @@ pub view Gallery() {
     }
   </ol>
   <OwnWindows/>
+  if @asked_about is some(seen) { <StartOver seen={seen} on.close={@asked_about = none}/> }
 }
 
 view OwnWindows() {

@@ -1,0 +1,196 @@
+// The "Start over?" question, and the designs that come along.
+import test_tabs { BrowserTab, css, open_tab, role, wait }
+import ../paint/pixels { expect_portrait }
+import ../rules/game { Game }
+import ../rules/samples {
+  aiming, game_with_designs, game_with_one_emblem, game_with_own_window, game_with_sunburst,
+  sun_on_the_tide, sunburst, the_moon,
+}
+import ../rules/saving { first_release }
+import ../rules/sketch { sketch_of }
+import ../rules/wings { grow }
+import ../steps {
+  aim_of, at_board, click_all, keep_as, meals_on_board, open_game, open_save, saved_game,
+  sketch_sunburst,
+}
+
+with test_tabs
+
+const always_lost =
+  "Your gallery and every damselfly that you've bred or been given will be gone for good."
+
+fn ask(tab: BrowserTab) { click_all(tab, ["Gallery", "Start over"]) }
+
+fn start_over(tab: BrowserTab) {
+  ask(tab)
+  tab.click("Let them all go")
+}
+
+fn question(tab: BrowserTab) -> List<Text> { tab.texts(css("dialog p, dialog li")) }
+
+fn titles(tab: BrowserTab) -> List<Text> { tab.texts(css(".designs h3")) }
+
+fn refusals(tab: BrowserTab) -> List<Text> { tab.texts(css("form .alert")) }
+
+fn sketch_the_moon(tab: BrowserTab) {
+  click_all(tab, ["Light table", "Sketch this: Marigold", "Front pattern: moon"])
+}
+
+test "two designs come along in order, to a new game with no aim and a cleared board" {
+  set_time_limit(180s)
+  tab = at_board(Game())
+  sketch_sunburst(tab)
+  keep_as(tab, "Sunburst")
+  sketch_the_moon(tab)
+  keep_as(tab, "My moon")
+  click_all(tab, ["Aim at Sunburst", "Light table", "Pair these two"])
+  ask(tab)
+  expect question(tab) == [always_lost, "2 designs will come along, unlit."]
+  tab.click("Let them all go")
+  expect tab.is_visible("2 designs came along.")
+  expect aim_of(tab) is none and tab.is_checked("Show the recipe")
+  tab.click("Pond")
+  expect tab.is_visible("The pond is still")
+
+  tab.click("Drawing board")
+  expect titles(tab) == ["Sunburst", "My moon"] and tab.is_visible("2 of 24")
+  for choice in [
+    "Front pattern: moon", "First front tint: azure", "Second front tint: rose",
+    "Back pattern: rays", "First back tint: gold", "Second back tint: gold",
+  ] {
+    expect tab.is_checked(choice)
+  }
+
+  expect meals_on_board(tab) == ["0 azure", "0 rose", "0 gold"]
+
+  tab.reload()
+  tab.click("Drawing board")
+  expect titles(tab) == ["Sunburst", "My moon"]
+  tab.focus("Discard Sunburst")
+  wait(1s)
+  for (title, sketch) in [("Sunburst", sunburst()), ("My moon", the_moon())] {
+    expect_portrait(tab, role(:img, "The design {title}"), grow(sketch.genome(), sketch.diet))
+  }
+
+  sketch_sunburst(tab)
+  keep_as(tab, "Again")
+  expect refusals(tab) == ["You've already kept these traits and meals, as “Sunburst”."]
+}
+
+test "a design that Saffron lit in the first release's save comes along unlit, and she doesn't" {
+  set_time_limit(180s)
+  tab = open_save(first_release.utf8_lossy())
+  click_all(tab, ["Sketch this: Saffron", "One more gold meal"])
+  keep_as(tab, "My moon")
+  click_all(tab, ["Aim at My moon", "Pond", "Hold up to your design: Saffron", "Carry on"])
+  start_over(tab)
+  expect saved_game(tab).book.map(it => it.name) == ["Selene", "Marigold", "Ember"]
+  expect tab.is_visible("— Odile, the lamplighter")
+  tab.click("Gallery")
+  expect tab.count(css(".unlit")) == 8 and tab.count(css("li canvas")) == 0
+  tab.click("Drawing board")
+  expect titles(tab) == ["My moon"] and tab.count(css(".designs .badge")) == 0
+  click_all(tab, ["Aim at My moon", "Light table", "Hold up to your design: Marigold"])
+  expect tab.texts(css(".likeness")) == ["82% like the emblem"] and tab.is_visible("Keep breeding")
+}
+
+test "a design that a wild damselfly lit comes along unlit, and she can light it again" {
+  set_time_limit(120s)
+  lighting = ["Aim at Herself", "Light table", "Hold up to your design: Marigold", "Carry on"]
+  tab = open_game(Game())
+  tab.click("Sketch this: Marigold")
+  keep_as(tab, "Herself")
+  click_all(tab, lighting)
+  start_over(tab)
+  expect tab.is_visible("1 design came along.")
+  tab.click("Drawing board")
+  expect not tab.is_visible("Lit by Marigold")
+  click_all(tab, lighting)
+  tab.click("Drawing board")
+  expect tab.is_visible("Lit by Marigold")
+}
+
+test "the box is ticked each time, and unticking it loses the designs only once that's accepted" {
+  set_time_limit(120s)
+  tab = open_game(game_with_sunburst())
+  ask(tab)
+  tab.click("Keep my designs")
+  if each(true, false) { tab.click("Cancel") } else { tab.press("escape") }
+  expect saved_game(tab) == game_with_sunburst()
+  tab.click("Start over")
+  expect tab.is_checked("Keep my designs")
+  tab.click("Keep my designs")
+  expect question(tab) == [always_lost, "Your designs will be gone for good too."]
+  tab.click("Let them all go")
+  expect not tab.screen().contains("came along")
+  tab.reload()
+  tab.click("Drawing board")
+  expect titles(tab) == [] and saved_game(tab) == Game()
+
+  ask(tab)
+  expect question(tab) == [always_lost] and not tab.is_visible("Keep my designs")
+  tab.click("Let them all go")
+  expect not tab.screen().contains("came along")
+}
+
+test "24 designs all come along, and leave no room until one is discarded" {
+  set_time_limit(180s)
+  var game = Game()
+  for design in game_with_designs(24).portfolio.designs {
+    game.keep(design.title, sketch_of(game.book[0].genome, design.sketch.diet))
+  }
+
+  tab = open_game(game)
+  start_over(tab)
+  expect tab.is_visible("24 designs came along.")
+  tab.click("Drawing board")
+  expect titles(tab) == List.filled_by(24, i => "Study {i + 1}")
+  sketch_sunburst(tab)
+  keep_as(tab, "Sunburst")
+  expect refusals(tab) == ["You already have 24 designs. Discard one to make room."]
+  click_all(tab, ["Discard Study 2", "Discard it", "Keep as a design"])
+  expect titles(tab).last() == "Sunburst"
+}
+
+test "starting over is refused if another tab has kept a design since the question opened" {
+  set_time_limit(120s)
+  first = open_game(each(game_with_sunburst(), Game()))
+  ask(first)
+  second = open_tab("/")
+  sketch_the_moon(second)
+  keep_as(second, "My moon")
+  newest = saved_game(second)
+  first.click("Let them all go")
+  expect first.is_visible("The game had moved on, so that wasn't done. Here's how it stands now.")
+  expect saved_game(first) == newest and not first.screen().contains("came along")
+  expect first.count(css("dialog")) == 0
+}
+
+test "the question names a design that needs a gift, and the new game opens without it" {
+  set_time_limit(120s)
+  var game = aiming(game_with_own_window(), "<b>Tide</b>", sun_on_the_tide())
+  game.keep("Sunburst", sunburst())
+  tab = open_game(game)
+  ask(tab)
+  expect question(tab) == [
+    always_lost,
+    "2 designs will come along, unlit.",
+    "1 design can't be bred from a new game's wild damselflies, and will be gone for good:",
+    "“<b>Tide</b>” (back pattern: tide)",
+  ]
+
+  tab.click("Let them all go")
+  expect tab.is_visible("2 designs came along.")
+  tab.reload()
+  tab.click("Drawing board")
+  expect titles(tab) == ["My moon", "Sunburst"] and tab.count(css(".alert")) == 0
+}
+
+test "if every design needs a gift, the question promises none, and the page says that none came" {
+  tab = open_game(aiming(game_with_one_emblem(), "Tide", sun_on_the_tide()))
+  ask(tab)
+  expect tab.is_checked("Keep my designs") and not tab.has_text(role(:dialog), "come along")
+  expect question(tab).last() == "“Tide” (back pattern: tide)"
+  tab.click("Let them all go")
+  expect tab.is_visible("0 designs came along.") and saved_game(tab) == Game()
+}
