@@ -6,7 +6,7 @@ import ./rules/pigment { Diet, Pigment }
 import ./rules/samples { aiming, game_with_one_emblem, game_with_own_window, sunburst, the_moon }
 import ./rules/saving { first_release }
 import ./rules/sketch { sketch_of }
-import ./steps { at_board, on_table, open_game, open_save, saved_game }
+import ./steps { at_board, on_table, open_game, open_save, saved_game, tab_to }
 
 with test_tabs
 
@@ -211,16 +211,6 @@ test "the longest titles fit a phone, in every room and dialog" {
   }
 
   expect tab.is_visible("Your design is lit")
-}
-
-// Presses Tab until a control has the focus, and then presses a key on it.
-fn tab_to(tab: BrowserTab, control: Str, key: Str = "enter") {
-  for _ in 0..60 {
-    if tab.is_focused(control) { return tab.press(key) }
-    tab.press("tab")
-  }
-
-  panic("the keyboard can't reach {control}")
 }
 
 test "a design can be sketched, kept, aimed at, lit and discarded by keyboard alone" {

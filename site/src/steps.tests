@@ -57,3 +57,13 @@ pub fn aim_of(tab: BrowserTab) -> Text? { tab.texts(css(".aim h2")).first() }
 pub fn click_all(tab: BrowserTab, controls: [Str]) {
   for control in controls { tab.click(control) }
 }
+
+// Presses Tab until a control has the focus, and then presses a key on it.
+pub fn tab_to(tab: BrowserTab, control: Str, key: Str = "enter") {
+  for _ in 0..60 {
+    if tab.is_focused(control) { return tab.press(key) }
+    tab.press("tab")
+  }
+
+  panic("the keyboard can't reach {control}")
+}

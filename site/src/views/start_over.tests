@@ -4,14 +4,14 @@ import ../paint/pixels { expect_portrait }
 import ../rules/game { Game }
 import ../rules/samples {
   aiming, game_with_designs, game_with_one_emblem, game_with_own_window, game_with_sunburst,
-  sun_on_the_tide, sunburst, the_moon,
+  sun_on_the_tide, sunburst, the_moon, upright,
 }
 import ../rules/saving { first_release }
 import ../rules/sketch { sketch_of }
 import ../rules/wings { grow }
 import ../steps {
   aim_of, at_board, click_all, keep_as, meals_on_board, open_game, open_save, saved_game,
-  sketch_sunburst,
+  sketch_sunburst, tab_to,
 }
 
 with test_tabs
@@ -193,4 +193,40 @@ test "if every design needs a gift, the question promises none, and the page say
   expect question(tab).last() == "“Tide” (back pattern: tide)"
   tab.click("Let them all go")
   expect tab.is_visible("0 designs came along.") and saved_game(tab) == Game()
+}
+
+test "the question starts at Cancel, and can be answered either way by keyboard alone" {
+  set_time_limit(120s)
+  tab = open_game(game_with_sunburst())
+  tab_to(tab, "Light table", key: "right")
+  tab_to(tab, "Pond", key: "right")
+  tab_to(tab, "Start over")
+  expect tab.is_focused("Cancel")
+  tab.press("enter")
+  expect tab.is_focused("Start over") and saved_game(tab) == game_with_sunburst()
+  tab.press("enter")
+  keeps_designs = each(true, false)
+  if not keeps_designs { tab_to(tab, "Keep my designs", key: "space") }
+  tab_to(tab, "Let them all go")
+  expect tab.is_visible("Pair these two")
+  expect saved_game(tab) == (if keeps_designs { game_with_sunburst() } else { Game() })
+}
+
+test "the question fits a phone, with 23 of the longest titles to warn of" {
+  set_time_limit(120s)
+  var game = game_with_one_emblem()
+  game.keep("Sunburst", sunburst())
+  for design in game_with_designs(23).portfolio.designs {
+    game.keep("W".repeat(40), design.sketch.with_side(:back, upright(:tide, :gold, :gold)))
+  }
+
+  tab = open_game(game)
+  tab.resize(360, 740)
+  ask(tab)
+  expect tab.count(css("dialog li")) == 23
+  for part in ["html", "dialog", "dialog ul"] { expect not tab.overflows_horizontally(css(part)) }
+  for part in [css("dialog h2"), "Keep my designs", "Let them all go"] {
+    box = tab.bounding_box(part)
+    expect box.y >= 0.0 and box.y + box.height <= 740.0
+  }
 }
