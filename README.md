@@ -28,7 +28,7 @@ The fourth room is for emblems of your own.
 - **Sketch.** Choose a pattern, two tints and a lean for each pair of wings, and up to five meals. The board offers a pattern or a tint if a wild damselfly carries it in that pair, hidden or not, and a lean if two such copies add up to it, even one taken twice. Meals are only of pigments that the sketch has, and a change of tint drops any others. "Sketch this" copies what an adult or a nymph shows and has eaten. A sketch is never judged against a collector's emblem.
 - **Keep** a sketch as a design, under a title of 1 to 40 characters once trimmed. A game holds up to 24, and no two with the same traits and meals. A refusal says why, and leaves the sketch in place. A design never changes, but can be copied to the board, or discarded after a question.
 - **Aim** at one unlit design, which shuts the recipe. The gene marks, the odds, the forecast and the "Closest" order follow it, every room shows it, and the pond says which meals each nymph still needs for it. The aim ends when you drop it, open the recipe, or light or discard that design. Satisfying the collector leaves it alone.
-- **Hold up** an adult that's at home to the aim, for the verdict that a collector would give. If it passes, its own portrait hangs in the gallery under the design's title, apart from the collectors' windows. No collector moves on, and no gift comes. The window outlasts the damselfly's release, and comes down only if its design is discarded.
+- **Hold up** an adult that's at home to the aim, for the verdict that a collector would give. If it passes, its own portrait hangs in the gallery under the design's title, apart from the collectors' windows. No collector moves on, and no gift comes. The window outlasts the damselfly's release, and comes down only if its design is discarded, or you start over.
 
 Designs, the aim and their windows are saved.
 
@@ -65,17 +65,19 @@ So a pigment that's wrong as well goes unmentioned until the shape and the angle
 - **A wild damselfly can't be released,** and the light table always has two different ones on it. Choosing one that's at home puts it there. No move but a release sends a damselfly away, and none but emerging or a gift adds one.
 - **Every design has only traits that wild copies of genes can show,** and only meals of its own pigments, whatever moves follow. A sketch passes that test exactly when some damselfly could show it with nothing but copies that the game's wild ones carry. That pairings can bring those copies together is only tested.
 - **A design is true to life.** A damselfly with its traits and meals has exactly its picture, whatever genes it hides. A sketch of an adult or a nymph has the traits that it shows, and its meals of each pigment that it has a gene for.
-- **A sketch is kept exactly when the rules above allow it,** under its trimmed title, and a refusal changes nothing. After that only its own window is ever added to a design, and only discarding it takes either away.
+- **A sketch is kept exactly when the rules above allow it,** under its trimmed title, and a refusal changes nothing. After that only its own window is ever added to a design, and no move but discarding it takes either away.
 - **Nothing done with a design changes a damselfly, a nymph, the light table or the collectors' gallery.** That covers keeping, discarding, aiming, dropping the aim and holding up. Sketching isn't a move, and that it saves nothing is only tested.
 - **A move lights a design only for a damselfly whose folded picture passes.** Holding one up lights the aim exactly when it's at home and a collector would accept it for that emblem.
 - **The aim is one unlit design, and the recipe is shut meanwhile.** It changes only when you aim at another, drop it, open the recipe, or light or discard that design.
 - **The meals that a nymph is said to need** are ones that it has the room and the genes for, and bring it to just the design's meals. It's said that it can't have them only if no meals would. The wording is only tested.
+- **A design that comes along has the same title and exactly the same picture.** Keeping your designs brings just those that a new game's wild damselflies can give, in their order, unlit and with no aim. Each of the others is on the list of those that stay behind, and none of your designs is on that list and comes too. That the question shows that list, and the trait that it names, are only tested.
+- **Apart from its designs, the game after starting over is just a new game.** If you don't keep them, it's exactly a new game.
 
 ### Where the proofs stop
 
 - They're about calls that return. No move can overflow or index out of range in game.stet or designs.stet, but nothing proves that the geometry, the judge or a view never panics.
 - They take as given the outlines of the shards and patterns, which of those a spot is inside, the color of unstained glass, and the color that a diet gives one copy of a tint. Those are only tested.
-- They're about moves in one game. That the page saves them, makes each on the game that you saw, and replaces the game only when you start over, is only tested.
+- They're about moves in one game, and the game that starting over gives. That the page saves them, makes each on the game that you saw, replaces the game only when you start over, and heeds the box when it does, is only tested.
 - They say nothing of what's drawn, and they trust the browser's random numbers to be even.
 - That the page pairs only with eggs from those draws rests on Stet's model of a page, which is experimental.
 
@@ -105,7 +107,8 @@ A saved gallery is trusted, so that a release which changes an emblem, the glass
 - The marks, odds, forecast and order follow the aim, and a damselfly that's held up gets a collector's words and dots.
 - The wild stock has every gene that the open emblem needs, and its meals can be fed, for the first 200 collectors.
 - The eight regulars' emblems each need feeding, and no child of two wild damselflies has all their traits. A simple simulated player wins each in 2 to 12 clutches.
-- Saving, full storage, reading a save from the first release or with a window that wouldn't pass today, two tabs at once, a tab that missed another's save, a phone's width, the drawing board by keyboard, and the rest of the page. No test crashes the browser. One checks that the game is in the storage area that outlasts a crash.
+- The words of the "Start over?" question, its box, backing out, the cleared board and the count of designs that came along.
+- Saving, full storage, reading a save from the first release or with a window that wouldn't pass today, two tabs at once, a tab that missed another's save, a phone's width, the drawing board and starting over by keyboard, and the rest of the page. No test crashes the browser. One checks that the game is in the storage area that outlasts a crash.
 
 ## Where the brief was silent
 
@@ -126,6 +129,7 @@ A saved gallery is trusted, so that a release which changes an emblem, the glass
 - A title's characters are Unicode code points, so an emoji that's made of several counts as several. Two designs may have the same title.
 - The pond speaks only of meals, so a nymph with the wrong traits is still told which it needs. Its gene marks show the rest.
 - Dropping the aim leaves the recipe shut. Aiming and dropping can be undone, so they're made on the newest game, but aiming does nothing if another tab has lit or discarded that design.
+- The box is there even if every design needs a gift. The question then names them all, and the page says that 0 came along.
 - The release before the drawing board doesn't know about designs, so a move in it drops them from the save.
 
 ## The code
