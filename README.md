@@ -54,32 +54,36 @@ So a pigment that's wrong as well goes unmentioned until the shape and the angle
 
 ### Proved
 
+A *move* is anything that you do to the saved game, such as pairing, feeding or keeping a design. Starting over isn't one, and has the last two rules to itself.
+
 - **Overlapping panes only remove light.** At every spot, the folded picture is the lamp's light multiplied by the glass of the four panes, and in each of red, green and blue it's no brighter than any one of them.
 - **The picture comes from the actual wings.** The only way to make a picture is to fold wings, and the only way to make wings is to grow them from genes and meals. Each pair has the dominant pattern and the summed lean of its own genes. In every shard its two wings hold the stain of both copies of the tint gene and no more, and both copies darken the picture wherever the pattern lies.
-- **Each offspring has exactly one copy of every gene from each parent.** That holds for every nymph and every bred adult in a game, and every child that the rule allows can hatch. A clutch has eight eggs, and each copy in each egg is chosen by its own draw between two numbers.
+- **Each offspring has exactly one copy of every gene from each parent.** That holds for every nymph and every bred adult in a game, and every child that the rule allows can hatch. A clutch has eight eggs, and each copy in each egg is chosen by its own coin toss.
 - **Collectors judge the folded picture alone.** The judge is given two pictures and nothing else, and compares them at a fixed grid of spots. It lists a spot exactly when red, green or blue is off by more than 26 of 255 there, and a damselfly is accepted exactly when no spot is listed. The likeness is 100% only then. A damselfly is judged on the wings that its own genes and meals grow.
-- **A collector's advice doesn't contradict itself.** Their remarks, like their verdict, come from the two pictures alone. In one visit they never ask for both more and less of a pigment, never blame a pigment along with the shape or the angle, and never blame one for ivory against another color. Choosing the spots, naming their colors and putting the blame into words are only tested.
+- **A collector's advice doesn't contradict itself.** Their remarks, like their verdict, come from the two pictures alone. In one visit they never ask for both more and less of a pigment, or blame a pigment along with the shape or the angle. A remark that sets ivory against another color never blames a pigment. That they blame the right thing isn't proved: they can ask for a pigment when the pattern is wrong too.
 - **The recipe works.** A damselfly that shows an emblem's patterns, tints and leans, and ate its meals, is accepted, whatever genes it hides.
 - **A move lights a window only when its collector accepts the damselfly,** whatever the gallery held before, and no move puts one out. The next collector's gift joins your stock as it's lit.
 - **A meal goes to one nymph and one pigment.** It deepens the stain that a tint gene makes of that pigment, and changes no other. A nymph eats it exactly when it has had fewer than five and has a gene for that pigment. Nymphs hatch unfed, and each emerges at most once, as an adult with its own genes, meals and parents. Those never change.
-- **A wild damselfly can't be released,** and the light table always has two different ones on it. Choosing one that's at home puts it there. No move but a release sends a damselfly away, and none but emerging or a gift adds one.
-- **Every design has only traits that wild copies of genes can show,** and only meals of its own pigments, whatever moves follow. A sketch passes that test exactly when some damselfly could show it with nothing but copies that the game's wild ones carry. That pairings can bring those copies together is only tested.
+- **A wild damselfly can't be released.** No move but a release sends a damselfly away, and none but emerging or a gift adds one.
+- **The light table always has two different damselflies on it.** Choosing one that's at home, meaning not released, puts it there.
+- **Your wild damselflies carry every gene that a design needs,** whatever moves follow, and its meals are only of its own pigments. No sketch is refused for a trait that their genes could show. That pairings can bring those genes together is only tested.
 - **A design is true to life.** A damselfly with its traits and meals has exactly its picture, whatever genes it hides. A sketch of an adult or a nymph has the traits that it shows, and its meals of each pigment that it has a gene for.
-- **A sketch is kept exactly when the rules above allow it,** under its trimmed title, and a refusal changes nothing. After that only its own window is ever added to a design, and no move but discarding it takes either away.
+- **A sketch is kept exactly when** your wild damselflies carry its genes, its trimmed title has 1 to 40 characters, and you have fewer than 24 designs, none with the same traits and meals. A refusal changes nothing. No move changes a design except to light it, and only discarding it takes it or its window away.
 - **Nothing done with a design changes a damselfly, a nymph, the light table or the collectors' gallery.** That covers keeping, discarding, aiming, dropping the aim and holding up. Sketching isn't a move, and that it saves nothing is only tested.
 - **A move lights a design only for a damselfly whose folded picture passes.** Holding one up lights the aim exactly when it's at home and a collector would accept it for that emblem.
 - **The aim is one unlit design, and the recipe is shut meanwhile.** It changes only when you aim at another, drop it, open the recipe, or light or discard that design.
 - **The meals that a nymph is said to need** are ones that it has the room and the genes for, and bring it to just the design's meals. It's said that it can't have them only if no meals would. The wording is only tested.
-- **A design that comes along has the same title and exactly the same picture.** Keeping your designs brings just those that a new game's wild damselflies can give, in their order, unlit and with no aim. Each of the others is on the list of those that stay behind, and none of your designs is on that list and comes too. That the question shows that list, and the trait that it names, are only tested.
+- **A design that comes along when you start over has the same title and exactly the same picture.** If you keep your designs, just those whose genes Selene, Marigold and Ember carry come along, in their order, unlit and with no aim. The list of designs that will be lost has all the others, and only those. That the question shows that list, and names the right trait for each, is only tested.
 - **Apart from its designs, the game after starting over is just a new game.** If you don't keep them, it's exactly a new game.
 
 ### Where the proofs stop
 
 - They're about calls that return. No move can overflow or index out of range in game.stet or designs.stet, but nothing proves that the geometry, the judge or a view never panics.
 - They take as given the outlines of the shards and patterns, which of those a spot is inside, the color of unstained glass, and the color that a diet gives one copy of a tint. Those are only tested.
+- They don't cover which spots a collector remarks on, what they call the colors there, their wording, or any likeness below 100%. Those are only tested too.
 - They're about moves in one game, and the game that starting over gives. That the page saves them, makes each on the game that you saw, replaces the game only when you start over, and heeds the box when it does, is only tested.
 - They say nothing of what's drawn, and they trust the browser's random numbers to be even.
-- That the page pairs only with eggs from those draws rests on Stet's model of a page, which is experimental.
+- That the page pairs only with eggs from those coin tosses rests on Stet's model of a page, which is experimental.
 
 ### Checked as a save is read
 
@@ -98,7 +102,7 @@ A saved gallery is trusted, so that a release which changes an emblem, the glass
 ### Only tested
 
 - The canvas shows the picture that's judged. Tests compare pixels with the rules, away from the veins, for the light table both spread and folded, the perches, the emblem, a nymph's wing pads, a new adult, both verdicts, the gallery, the board, a design, the aim, the field guide and the downloaded file.
-- A collector's words, dots, pins and percentage, and which pigments they blame. A regular's recipe is blamed on its shape if one pattern is changed, on its angle if one lean is, and on pigments if only its meals are.
+- A collector's words, dots, pins and percentage, and which pigments they blame. A regular's recipe is blamed on its shape if only one pattern is changed, on its angle if only one lean is, and on pigments if only its meals are.
 - The grid of spots covers a wing at every angle that it can rest at.
 - The six marks on a gene card agree with the recipe that's proved to work.
 - The odds at the light table, which are compared with hatching all 4,096 possible eggs.
