@@ -1,12 +1,20 @@
 // Steps and questions that the page tests share.
 import json
-import test_tabs { BrowserTab, css, open_blank_tab }
+import test_tabs { BrowserTab, css, open_blank_tab, wait }
 import ./rules/game { Game }
 
 pub fn open_game(game: Game) -> BrowserTab { open_save(json.encode(game)) }
 
-pub fn open_save(text: Str) -> BrowserTab {
+// A touch screen gets larger controls than a mouse does.
+pub fn open_on_phone(game: Game, width: Int, height: Int) -> BrowserTab {
+  tab = open_save(json.encode(game), has_touch_screen: true)
+  tab.resize(width, height)
+  tab
+}
+
+pub fn open_save(text: Str, has_touch_screen: Bool = false) -> BrowserTab {
   tab = open_blank_tab()
+  if has_touch_screen { tab.add_touch_screen() }
 
   // A test has to paint every frame that it waits through.
   tab.set_frame_rate(5)
@@ -66,4 +74,15 @@ pub fn tab_to(tab: BrowserTab, control: Str, key: Str = "enter") {
   }
 
   panic("the keyboard can't reach {control}")
+}
+
+// The first tap is on a point of a control, and the second on whatever has come to that spot.
+pub fn tap_twice(tab: BrowserTab, control: Str, x: F64, y: F64, pause: Duration) {
+  tab.finger_down(control, x, y)
+  box = tab.bounding_box(control)
+  tab.finger_up()
+  wait(pause)
+  question = tab.bounding_box(css("dialog"))
+  tab.finger_down(css("dialog"), box.x + x - question.x, box.y + y - question.y)
+  tab.finger_up()
 }

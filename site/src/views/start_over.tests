@@ -1,6 +1,7 @@
 // The "Start over?" question, and the designs that come along.
 import test_tabs { BrowserTab, css, open_tab, role, wait }
 import ../paint/pixels { expect_portrait }
+import ../rules/campaign { play }
 import ../rules/game { Game }
 import ../rules/samples {
   aiming, game_with_designs, game_with_one_emblem, game_with_own_window, game_with_sunburst,
@@ -10,8 +11,8 @@ import ../rules/saving { first_release }
 import ../rules/sketch { sketch_of }
 import ../rules/wings { grow }
 import ../steps {
-  aim_of, at_board, click_all, keep_as, meals_on_board, open_game, open_save, saved_game,
-  sketch_sunburst, tab_to,
+  aim_of, at_board, click_all, keep_as, meals_on_board, open_game, open_on_phone, open_save,
+  saved_game, sketch_sunburst, tab_to, tap_twice,
 }
 
 with test_tabs
@@ -229,4 +230,22 @@ test "the question fits a phone, with 23 of the longest titles to warn of" {
     box = tab.bounding_box(part)
     expect box.y >= 0.0 and box.y + box.height <= 740.0
   }
+}
+
+test "two slow taps on Start over leave ten windows lit, on a phone" {
+  set_time_limit(180s)
+  var game = Game()
+  _ = play(edit game, 10)
+  tab = open_on_phone(game, 390, 844)
+  for pause in [700ms, 3s] {
+    for (x, y) in [(6.0, 3.0), (40.0, 14.0), (74.0, 24.0)] {
+      tab.click("Gallery")
+      tap_twice(tab, "Start over", x, y, pause)
+      tab.reload()
+      expect saved_game(tab) == game
+    }
+  }
+
+  for control in ["Gallery", "Start over", "Let them all go"] { tab.tap(control) }
+  expect saved_game(tab) == Game()
 }
