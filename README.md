@@ -40,6 +40,8 @@ Designs, the aim and their windows are saved.
 - **A design that needs a collector's gift stays behind,** even so. A new game has only Selene, Marigold and Ember, so it can't breed a heart, a tide or any lean but upright, for example. The question names each such design, and a trait that can't be bred, before you accept.
 - **Unticked,** all your designs are lost, and the question says so.
 
+Two taps or clicks on one spot never start over, however slow. The button that accepts is in the other half of the window from the press that opened the question. The same goes for discarding a design, and for pairing while a fed nymph is in the pond.
+
 ## What a collector blames
 
 A collector makes up to three remarks. Each points at a spot that misses, and says what's seen and wanted there. Two pictures can't always tell what caused a miss, so they go by these rules:
@@ -112,6 +114,7 @@ A saved gallery is trusted, so that a release which changes an emblem, the glass
 - The wild stock has every gene that the open emblem needs, and its meals can be fed, for the first 200 collectors.
 - The eight regulars' emblems each need feeding, and no child of two wild damselflies has all their traits. A simple simulated player wins each in 2 to 12 clutches.
 - The words of the "Start over?" question, its box, backing out, the cleared board and the count of designs that came along.
+- Two taps on one spot accept no question. Each is tried on five sizes of screen, scrolled to its worst place.
 - Saving, full storage, reading a save from the first release or with a window that wouldn't pass today, two tabs at once, a tab that missed another's save, a phone's width, the drawing board and starting over by keyboard, and the rest of the page. No test crashes the browser. One checks that the game is in the storage area that outlasts a crash.
 
 ## Where the brief was silent
