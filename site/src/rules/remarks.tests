@@ -1,4 +1,5 @@
 import ./collectors { regulars }
+import ./commissions { commission }
 import ./genes { Gene, Genome, Lean, both, gene }
 import ./judge { judge }
 import ./pattern { Pattern }
@@ -6,12 +7,12 @@ import ./pigment { Diet, Pigment }
 import ./samples { on_amber, picture_of }
 
 fn said_about(shown: Picture, collector: Size = 0) -> List<Text> {
-  emblem = regulars[collector].emblem.picture()
+  emblem = commission(collector).emblem.picture()
   remarks(shown, emblem, judge(shown, emblem)).map(remark => remark.words())
 }
 
 fn likeness_of(shown: Picture, collector: Size = 0) -> Int {
-  judge(shown, regulars[collector].emblem.picture()).likeness
+  judge(shown, commission(collector).emblem.picture()).likeness
 }
 
 fn names_a_pigment(words: Str) -> Bool { Pigment.all.any(it => words.contains(it.name)) }
@@ -70,6 +71,30 @@ test "a wrong pigment goes unmentioned until the shape is right" {
   hungry = Diet { azure: 2 }
   expect not said_about(picture_of(on_amber(:orb), diet: hungry)).any(names_a_pigment)
   expect said_about(picture_of(on_amber(:moon), diet: hungry)).any(names_a_pigment)
+}
+
+test "rays in back are blamed on the shape, though the gold is wanting too" {
+  var genome = on_amber(:moon)
+  genome.back.pattern = both(:rays)
+  hungry = Diet { azure: 2 }
+  shown = picture_of(genome, diet: hungry)
+  said = said_about(shown)
+  expect likeness_of(shown) == 35 and said.count(it => it.contains("I see ivory")) == 1
+  expect said.all(blames_the_shape) and not said.any(names_a_pigment)
+  expect likeness_of(picture_of(on_amber(:moon), diet: hungry)) == 62
+}
+
+test "a halo for a traveler's wash, or a wash for their halo, is blamed on the shape" {
+  (request, ground, complaint) =
+    each((22, Pattern.halo, "I see ivory where"), (24, Pattern.wash, "where I want ivory"))
+
+  emblem = commission(request - 1).emblem
+  var genome = copy emblem.genome
+  genome.back.pattern = both(ground)
+  shown = picture_of(genome, diet: emblem.diet)
+  said = said_about(shown, collector: request - 1)
+  expect likeness_of(shown, collector: request - 1) == 63 and said.any(it => it.contains(complaint))
+  expect said.all(blames_the_shape) and not said.any(names_a_pigment)
 }
 
 test "an eclipse with its leans swapped has the right outline, so its shape is out of place" {
