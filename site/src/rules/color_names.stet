@@ -4,6 +4,12 @@ import ./light { Light }
 // What they call glass that has no stain.
 pub const bare_glass = "ivory"
 
+// Flecks never take this much light, and any stain takes more. A name can't tell them apart where
+// wings rest at different angles: doubled flecks may be yellow there, and the palest green, ivory.
+pub fn is_bare(color: Light) -> Bool {
+  color.red >= 195 and color.green >= 190 and color.blue >= 135
+}
+
 pub fn name_of(color: Light) -> Str {
   brightest = max(color.red, max(color.green, color.blue))
   dimmest = min(color.red, min(color.green, color.blue))

@@ -1,5 +1,5 @@
 // What a collector says about the spots that miss. Like the verdict, it comes from pictures alone.
-import ./color_names { bare_glass, name_of }
+import ./color_names { bare_glass, is_bare, name_of }
 import ./cut { heart_of_wing }
 import ./judge { Verdict }
 import ./picture { Picture, spots }
@@ -35,6 +35,14 @@ spec fn leaves_bare_glass_alone(said: [Remark]) -> Bool {
   }
 }
 
+// Both pictures have glass at this spot, and just one of them has it bare.
+spec fn is_bare_in_one(shown: Picture, emblem: Picture, i: Size) -> Bool {
+  i < spots.size
+    and shown.is_glazed[i]
+    and emblem.is_glazed[i]
+    and is_bare(shown.lights[i]) != is_bare(emblem.lights[i])
+}
+
 // A collector who names a pigment blames nothing else in that visit.
 spec fn keeps_pigments_apart(said: [Remark]) -> Bool {
   (every remark in said { remark.fault is :off_color(_) })
@@ -45,6 +53,11 @@ spec fn keeps_pigments_apart(said: [Remark]) -> Bool {
 // come in order of size.
 pub fn remarks(shown: Picture, emblem: Picture, verdict: Verdict) -> List<Remark> {
   claim is_consistent(result) and leaves_bare_glass_alone(result) and keeps_pigments_apart(result)
+
+  // Nobody is sent off to change the meals while there's a dot that no meal can mend.
+  claim if (any i in verdict.misses { is_bare_in_one(shown, emblem, i) }) {
+    every remark in result { remark.fault is not :off_color(_) }
+  }
 
   var by_fault = Map<Fault, List<Remark>>()
   for i in verdict.misses {
