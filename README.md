@@ -49,8 +49,9 @@ A collector makes up to three remarks. Each points at a spot that misses, and sa
 - **The angle** is wrong if a remark sets wing against empty air. That remark comes first.
 - **The shape** is "wrong, or out of place" if the remarks would otherwise ask for both more and less of one pigment, or if one sets bare glass, which they call ivory, against stained glass, either way round.
 - **Pigments** are named only if neither is wrong. If just the angle is, the other remarks say to get that right first.
+- **Every dot counts,** and not just those that get a remark. If the remarks would name a pigment while any dot sets bare glass against stained, they give way to one remark that points at such a dot and blames the shape.
 
-So a pigment that's wrong as well goes unmentioned until the shape and the angle are right. And wrong tints can pass for a wrong shape, when one part of the picture needs more of a pigment and another needs less.
+So a pigment that's wrong as well goes unmentioned while the pictures show a wrong shape or angle. But a wrong pattern that sets no bare glass against stained, such as a wrong figure on a wash, can still pass for a wrong pigment. And wrong tints can pass for a wrong shape, when one part of the picture needs more of a pigment and another needs less.
 
 ## The rules that it keeps
 
@@ -62,7 +63,7 @@ A *move* is anything that you do to the saved game, such as pairing, feeding or 
 - **The picture comes from the actual wings.** The only way to make a picture is to fold wings, and the only way to make wings is to grow them from genes and meals. Each pair has the dominant pattern and the summed lean of its own genes. In every shard its two wings hold the stain of both copies of the tint gene and no more, and both copies darken the picture wherever the pattern lies.
 - **Each offspring has exactly one copy of every gene from each parent.** That holds for every nymph and every bred adult in a game, and every child that the rule allows can hatch. A clutch has eight eggs, and each copy in each egg is chosen by its own coin toss.
 - **Collectors judge the folded picture alone.** The judge is given two pictures and nothing else, and compares them at a fixed grid of spots. It lists a spot exactly when red, green or blue is off by more than 26 of 255 there, and a damselfly is accepted exactly when no spot is listed. The likeness is 100% only then. A damselfly is judged on the wings that its own genes and meals grow.
-- **A collector's advice doesn't contradict itself.** Their remarks, like their verdict, come from the two pictures alone. In one visit they never ask for both more and less of a pigment, or blame a pigment along with the shape or the angle. A remark that sets ivory against another color never blames a pigment. That they blame the right thing isn't proved: they can ask for a pigment when the pattern is wrong too.
+- **A collector's advice doesn't contradict itself.** Their remarks, like their verdict, come from the two pictures alone. In one visit they never ask for both more and less of a pigment, or blame a pigment along with the shape or the angle. A remark that sets ivory against another color never blames a pigment, and they name no pigment at all while any dot has glass in both pictures, and the color of bare glass in just one. That goes for designs too. That they then blame the shape, and point at such a dot, is only tested.
 - **The recipe works.** A damselfly that shows an emblem's patterns, tints and leans, and ate its meals, is accepted, whatever genes it hides.
 - **A move lights a window only when its collector accepts the damselfly,** whatever the gallery held before, and no move puts one out. The next collector's gift joins your stock as it's lit.
 - **A meal goes to one nymph and one pigment.** It deepens the stain that a tint gene makes of that pigment, and changes no other. A nymph eats it exactly when it has had fewer than five and has a gene for that pigment. Nymphs hatch unfed, and each emerges at most once, as an adult with its own genes, meals and parents. Those never change.
@@ -81,7 +82,7 @@ A *move* is anything that you do to the saved game, such as pairing, feeding or 
 ### Where the proofs stop
 
 - They're about calls that return. No move can overflow or index out of range in game.stet or designs.stet, but nothing proves that the geometry, the judge or a view never panics.
-- They take as given the outlines of the shards and patterns, which of those a spot is inside, the color of unstained glass, and the color that a diet gives one copy of a tint. Those are only tested.
+- They take as given the outlines of the shards and patterns, which of those a spot is inside, the color of unstained glass, which colors count as bare, and the color that a diet gives one copy of a tint. Those are only tested.
 - They don't cover which spots a collector remarks on, what they call the colors there, their wording, or any likeness below 100%. Those are only tested too.
 - They're about moves in one game, and the game that starting over gives. That the page saves them, makes each on the game that you saw, replaces the game only when you start over, and heeds the box when it does, is only tested.
 - They say nothing of what's drawn, and they trust the browser's random numbers to be even.

@@ -49,8 +49,6 @@ spec fn keeps_pigments_apart(said: [Remark]) -> Bool {
     or (every remark in said { remark.fault is not :off_color(_) })
 }
 
-// Wings that rest at the wrong angle spoil everything else, so that comes first. The other faults
-// come in order of size.
 pub fn remarks(shown: Picture, emblem: Picture, verdict: Verdict) -> List<Remark> {
   claim is_consistent(result) and leaves_bare_glass_alone(result) and keeps_pigments_apart(result)
 
@@ -59,17 +57,28 @@ pub fn remarks(shown: Picture, emblem: Picture, verdict: Verdict) -> List<Remark
     every remark in result { remark.fault is not :off_color(_) }
   }
 
+  said = weigh_together(largest_faults(verdict.misses.map(i => describe(shown, emblem, i))))
+  if said.all(it => it.fault is not :off_color(_)) { return said }
+
+  // Bare glass can be outnumbered by other misses that seem to need the same pigment.
+  bare = verdict.misses
+    .filter(i => shown.is_glazed[i] and emblem.is_glazed[i])
+    .filter(i => is_bare(shown.lights[i]) != is_bare(emblem.lights[i]))
+    .map(i => describe(shown, emblem, i))
+  if bare.is_empty() { said } else { [Remark { ..typical(bare), fault: :misshapen }] }
+}
+
+// Wings that rest at the wrong angle spoil everything else, so that comes first. The other faults
+// come in order of size.
+fn largest_faults(misses: [Remark]) -> List<Remark> {
   var by_fault = Map<Fault, List<Remark>>()
-  for i in verdict.misses {
-    miss = describe(shown, emblem, i)
-    by_fault.get_or_insert(miss.fault, []).push(miss)
-  }
+  for miss in misses { by_fault.get_or_insert(miss.fault, []).push(miss) }
 
   largest = by_fault.values().map(group => group.size).max() else return []
   var groups = by_fault.values().filter(group => negligible * group.size >= largest)
   groups.sort_by(group => (group[0].fault != :out_of_line, -group.size))
   groups.truncate(most_remarks)
-  weigh_together(groups.map(group => typical(group)))
+  groups.map(group => typical(group))
 }
 
 // Taken alone, any wrong color looks like a matter of pigments. But a wrong shape or angle puts

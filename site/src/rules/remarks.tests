@@ -97,6 +97,17 @@ test "a halo for a traveler's wash, or a wash for their halo, is blamed on the s
   expect said.all(blames_the_shape) and not said.any(names_a_pigment)
 }
 
+test "a pale green that's called ivory isn't bare, so a design that lacks a meal is told so" {
+  var genome = on_amber(:swift)
+  genome.front.lean = gene(:upright, :right)
+  (genome.back.tint, genome.back.lean) = (gene(:azure, :gold), gene(:left, :upright))
+  (shown, design) = (picture_of(genome, diet: Diet {}), picture_of(genome, diet: Diet { azure: 1 }))
+  verdict = judge(shown, design)
+  expect verdict.misses.any(i => describe(shown, design, i).seen == "ivory")
+  said = remarks(shown, design, verdict)
+  expect not said.is_empty() and said.all(it => it.words().ends_with("It needs more azure."))
+}
+
 test "an eclipse with its leans swapped has the right outline, so its shape is out of place" {
   eclipse = regulars[6].emblem
   var genome = copy eclipse.genome
