@@ -1,4 +1,6 @@
-import ./samples { egg, feed_for_amber, game_with_moon_nymph, well_fed }
+import ./breeding { Luck }
+import ./damselfly { Damselfly }
+import ./samples { egg, feed_for_amber, game_with_moon_nymph, on_amber, well_fed }
 
 fn advises(game: Game, words: Str) -> Bool {
   next_step(game) is some(step) and step.contains(words)
@@ -78,4 +80,85 @@ test "whatever they've eaten, the advice is to feed a nymph just when one can re
   expect named.has(true) == can_reach.has(true)
   expect every place in 0..2 { can_reach[place] or not named[place] }
   expect not advises(game, "No nymph here has all six traits")
+}
+
+// A newcomer pairs two of those at home, raises some of the clutch, and may release one.
+type Choice = Int where 0 <= it < 12
+type Eggs = List<(Luck, Diet?)> where 1 <= it.size <= 3
+data Round { mother: Choice, father: Choice, eggs: Eggs, released: Choice }
+type Rounds = List<Round> where 1 <= it.size <= 3
+
+fn play_round(edit game: Game, round: Round) {
+  game.choose(round.mother % game.book.size)
+  game.choose(round.father % game.book.size)
+  game.pair(round.eggs.map(it => it.0))
+  for place, (_, raised_on) in round.eggs {
+    _ = feed_up_to(edit game, place, raised_on else continue)
+    _ = game.emerge(place)
+  }
+
+  game.release(round.released)
+}
+
+fn named_in(game: Game) -> List<Damselfly> { game.book.filter(fly => advises(game, fly.name)) }
+
+// The genes of the recipe that this genome has a copy of.
+fn needed_in(genome: Genome) -> List<Text> {
+  (front, back) = (genome.front, genome.back)
+  [
+    (front.pattern.has(:moon), "moon in front"),
+    (front.tint.has(:azure), "azure in front"),
+    (back.pattern.has(:wash), "wash in back"),
+    (back.tint.has(:gold), "gold in back"),
+  ]
+    .filter(it => it.0)
+    .map(it => it.1)
+}
+
+test "the advice names just the genes that a whole clutch lacks, and one at home who has them" (
+  rounds: Rounds,
+) {
+  var game = Game()
+  for round in rounds {
+    play_round(edit game, round)
+    if advises(game, "Show the collector") { continue }
+    present = (game.pond else panic("they didn't lay")).nymphs.flat_map(it => needed_in(it.genome))
+    for gene in needed_in(on_amber(:moon)) {
+      expect advises(game, gene) == not present.has(gene)
+      if present.has(gene) { continue }
+      expect named_in(game).any(fly => not fly.is_released and needed_in(fly.genome).has(gene))
+      expect not advises(game, "hidden copies") and not advises(game, "Now pair two")
+    }
+  }
+}
+
+// Asks Odile herself about each one, and never looks at a gene.
+fn expect_newest_winner_is_named(game: Game) {
+  winner = List.filled_by(game.book.size, id => id).last_where(id => {
+    var trial = copy game
+    trial.show(id)
+  })
+
+  is_just_to_show = advice_in(game).ends_with("Show the collector.")
+  expect is_just_to_show == (winner is not none)
+  if winner is some(id) { expect named_in(game) == [game.book[id]] }
+}
+
+type Diets = List<Diet> where it.size <= 4
+
+test "the advice is just to show one exactly when Odile would take one, and names the newest" (
+  diets: Diets,
+  round: Round,
+) {
+  set_time_limit(120s)
+  var game = game_with_moon_nymph()
+  game.pair(diets.map(_ => egg(true)))
+  for place, diet in diets {
+    _ = feed_up_to(edit game, place, diet)
+    _ = game.emerge(place)
+  }
+
+  expect_newest_winner_is_named(game)
+  play_round(edit game, round)
+  expect_newest_winner_is_named(game)
 }
