@@ -21,6 +21,8 @@ Should a design that needs a collector's gift outlast starting over? The ticket 
 
 The front wings and the back wings each have three genes. One *pattern* hides another, *tints* mix, and *leans*, which set the angle at which the folded wings rest, add up. The field guide shows them all. If you'd rather not work an emblem out by eye, "Show the recipe" gives its genes and meals, and marks your stock against them. The game is saved in the browser as you go, where it outlasts a crash.
 
+Until the first window is lit, a line of advice gives the next step, so long as the recipe is open. While any damselfly at home would be accepted, the advice is just to show it, or the newest if there are several. If no nymph of the clutch, emerged or not, has a copy of a gene that the recipe needs, it names that gene and a damselfly at home who has it, in place of its words on hidden copies and pairing.
+
 ## The drawing board
 
 The fourth room is for emblems of your own.
@@ -108,6 +110,7 @@ A saved gallery is trusted, so that a release which changes an emblem, the glass
 - A collector's words, dots, pins and percentage, and which pigments they blame. A regular's recipe is blamed on its shape if only one pattern is changed, on its angle if only one lean is, and on pigments if only its meals are.
 - The grid of spots covers a wing at every angle that it can rest at.
 - The six marks on a gene card agree with the recipe that's proved to work.
+- The newcomer's advice. On drawn pairings, meals and releases, it names just the genes that a clutch lacks, and the newest damselfly that Odile would take.
 - The odds at the light table, which are compared with hatching all 4,096 possible eggs.
 - The forecast says that a pair lacks a lean just when no two of their copies add up to it.
 - What the board offers, and that it can be bred. A test draws sketches from those choices at each of the eight requests, breeds each from the wild stock by real moves with chosen coins, and lights it.

@@ -24,6 +24,7 @@ fn follow(tab: BrowserTab, advice: Str) {
     tab.click(css(".onward button", text: "Show the collector"))
   } else {
     tab.click("Light table")
+    if advice.contains("Breed from Selene") { tab.click("Choose Selene") }
     tab.click("Pair these two")
   }
 }
@@ -44,6 +45,19 @@ test "a newcomer who does what the page says wins the first emblem" {
   for _ in 0..25 { follow(tab, tab.texts(css(".advice")).first() else break) }
   tab.click("Meet the next collector")
   expect tab.is_visible("Request 2 of 8")
+}
+
+test "a newcomer who starts with Marigold and Ember is led back to the moon, and wins" {
+  set_time_limit(120s)
+  tab = open_game(Game())
+  tab.click("Choose Ember")
+  tab.click("Pair these two")
+  expect tab.texts(css(".advice")) == [
+    "The recipe needs moon in front, which is lacking in this clutch. Breed from Selene, who has it.",
+  ]
+
+  for _ in 0..40 { follow(tab, tab.texts(css(".advice")).first() else break) }
+  expect tab.is_visible("Meet the next collector")
 }
 
 test "the field guide lists the patterns by dominance, and what the tints mix to" {

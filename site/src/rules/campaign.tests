@@ -20,7 +20,7 @@ fn choose_pair(edit game: Game, recipe: Genome) {
     for b in 0..a {
       if merits[a] + merits[b] < best_promise { continue }
       promise =
-        merits[a] + merits[b] - 12 * lacked_by(mother.genome, game.book[b].genome, recipe).size
+        merits[a] + merits[b] - 12 * lacked_by([mother.genome, game.book[b].genome], recipe).size
       if promise >= best_promise { (best, best_promise) = ((a, b), promise) }
     }
   }

@@ -1,6 +1,7 @@
 import ./breeding { Luck }
 import ./damselfly { Damselfly }
-import ./samples { egg, feed_for_amber, game_with_moon_nymph, on_amber, well_fed }
+import ./genes { Gene, both }
+import ./samples { egg, feed_for_amber, game_with_moon_nymph, on_amber, picture_of, well_fed }
 
 fn advises(game: Game, words: Str) -> Bool {
   next_step(game) is some(step) and step.contains(words)
@@ -161,4 +162,19 @@ test "the advice is just to show one exactly when Odile would take one, and name
   expect_newest_winner_is_named(game)
   play_round(edit game, round)
   expect_newest_winner_is_named(game)
+}
+
+// The advice looks for a winner only among those with all six traits.
+test "Odile refuses every other look that the founders can breed, on any meals" (
+  is_orb: Bool,
+  has_rays: Bool,
+  tints: (Gene<Pigment>, Gene<Pigment>),
+  diet: Diet,
+) {
+  set_time_limit(120s)
+  var genome = on_amber(if is_orb { :orb } else { :moon })
+  if has_rays { genome.back.pattern = both(:rays) }
+  (genome.front.tint, genome.back.tint) = tints
+  if has_all(genome, on_amber(:moon)) { return }
+  expect not judge(picture_of(genome, diet: diet), commission(0).emblem.picture()).is_accepted()
 }

@@ -35,7 +35,7 @@ pub fn perfect_eggs(mother: Genome, father: Genome, recipe: Genome) -> Int {
 
 pub fn forecast(mother: Genome, father: Genome, recipe: Genome) -> Text {
   perfect = perfect_eggs(mother, father, recipe)
-  if perfect == 0 { return why_not(lacked_by(mother, father, recipe)) }
+  if perfect == 0 { return why_not(lacked_by([mother, father], recipe)) }
   if perfect == possible_eggs { return "Every nymph will show all six traits." }
   shared = perfect.gcd(possible_eggs)
   "Each nymph has a {perfect / shared} in {(possible_eggs / shared).with_commas()} chance of all six traits."

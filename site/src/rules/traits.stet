@@ -63,27 +63,29 @@ pub fn count_traits(genome: Genome, recipe: Genome, fit: Fit) -> Size {
   traits.count(it => it.fit(genome, recipe) == fit)
 }
 
-// The copies that a recipe needs, and that neither of two damselflies has, as in "rose in back".
-pub fn lacked_by(a: Genome, b: Genome, recipe: Genome) -> List<Text> {
+// The copies that a recipe needs, and that none of these genomes has, as in "rose in back".
+pub fn lacked_by(genomes: [Genome], recipe: Genome) -> List<Text> {
   var lacked = List<Text>()
   for wing in Wing.all {
-    (x, y, wanted) = (genes_for(a, wing), genes_for(b, wing), genes_for(recipe, wing))
-    lacked += absent(x.pattern, y.pattern, wanted.pattern).map(it => "{it.name} in {wing.name}")
-    lacked += absent(x.tint, y.tint, wanted.tint).map(it => "{it.name} in {wing.name}")
-    if wanted.lean_steps() == 0 and can_cancel(x.lean, y.lean) { continue }
-    lacked += absent(x.lean, y.lean, wanted.lean).map(it => "{it.name} lean in {wing.name}")
+    (held, wanted) = (genomes.map(it => genes_for(it, wing)), genes_for(recipe, wing))
+    (patterns, tints) = (held.map(it => it.pattern), held.map(it => it.tint))
+    leans = held.map(it => it.lean)
+    lacked += absent(patterns, wanted.pattern).map(it => "{it.name} in {wing.name}")
+    lacked += absent(tints, wanted.tint).map(it => "{it.name} in {wing.name}")
+    if wanted.lean_steps() == 0 and can_cancel(leans) { continue }
+    lacked += absent(leans, wanted.lean).map(it => "{it.name} lean in {wing.name}")
   }
 
   lacked
 }
 
-// A left and a right add up to upright, so a pair that has both can do without an upright copy.
-fn can_cancel(a: Gene<Lean>, b: Gene<Lean>) -> Bool {
-  (a.has(:left) or b.has(:left)) and (a.has(:right) or b.has(:right))
+// A left and a right add up to upright, so those that have both can do without an upright copy.
+fn can_cancel(held: [Gene<Lean>]) -> Bool {
+  held.any(it => it.has(:left)) and held.any(it => it.has(:right))
 }
 
-fn absent<T: Equal + Copy>(a: Gene<T>, b: Gene<T>, wanted: Gene<T>) -> List<T> {
+fn absent<T: Equal + Copy>(held: [Gene<T>], wanted: Gene<T>) -> List<T> {
   var copies: List<T> = [wanted.from_mother]
   if wanted.from_father != wanted.from_mother { copies.push(wanted.from_father) }
-  copies.filter(it => not a.has(it) and not b.has(it))
+  copies.filter(allele => not held.any(it => it.has(allele)))
 }
