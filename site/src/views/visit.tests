@@ -1,5 +1,5 @@
 import json
-import test_tabs { BrowserTab, css, role }
+import test_tabs { BrowserTab, css, role, wait }
 import ../paint/pixels { expect_portrait, find_canvas }
 import ../rules/campaign { play }
 import ../rules/collectors { regulars }
@@ -195,4 +195,31 @@ test "a tab that missed a release doesn't promise a window to a damselfly that h
   tab.store(:unsent, "game", json.encode(game), is_heard: false)
   tab.click("Show Saffron to the collector")
   expect tab.count(css(".visit")) == 0 and saved_game(tab) == game
+}
+
+fn is_in_sight(tab: BrowserTab, part: Str) -> Bool {
+  (frame, box) = (tab.bounding_box(css(".visit")), tab.bounding_box(part))
+  frame.y <= box.y and box.y + box.height <= frame.y + frame.height
+}
+
+test "on a small screen, a refusal opens at its pictures and pins, and one key closes it" {
+  set_time_limit(120s)
+  tab = open_game(Game())
+  tab.click("Choose Ember")
+  for key in ["escape", "enter"] {
+    for (width, height) in [(360, 640), (568, 320)] {
+      tab.resize(width, height)
+      tab.click("Show Ember to the collector")
+      wait(1s)
+      expect tab.count(css(".visit li")) == 3
+      expect tab.bounding_box(css(".verdict")).y > tab.bounding_box(css(".visit")).y
+      if height == 640 {
+        expect is_in_sight(tab, role(:img, "What's wanted"))
+        expect is_in_sight(tab, role(:img, "What's shown"))
+      }
+
+      tab.press(key)
+      expect tab.count(css(".visit")) == 0
+    }
+  }
 }
