@@ -119,7 +119,7 @@ A saved gallery is trusted, so that a release which changes an emblem, the glass
 - The eight regulars' emblems each need feeding, and no child of two wild damselflies has all their traits. A simple simulated player wins each in 2 to 12 clutches.
 - The words of the "Start over?" question, its box, backing out, the cleared board and the count of designs that came along.
 - Two taps on one spot accept no question. Each is tried on five sizes of screen, scrolled to its worst place.
-- Saving, full storage, reading a save from the first release or with a window that wouldn't pass today, two tabs at once, a tab that missed another's save, a phone's width, the drawing board and starting over by keyboard, and the rest of the page. No test crashes the browser. One checks that the game is in the storage area that outlasts a crash.
+- Saving, full storage, reading a save from the first release or with a window that wouldn't pass today, two tabs at once, a tab that missed another's save, a phone's width, dialogs on a short screen, the drawing board and starting over by keyboard, and the rest of the page. No test crashes the browser. One checks that the game is in the storage area that outlasts a crash.
 
 ## Where the brief was silent
 
@@ -129,6 +129,7 @@ A saved gallery is trusted, so that a release which changes an emblem, the glass
 - A collector takes a portrait and leaves you the damselfly. Each regular after the first brings a wild one, with a gene that their emblem needs.
 - Every emblem is the folded picture of an imagined damselfly, so real wings can make it. Travelers ask for no new genes.
 - "Several generations" is a promise about the eight regulars. A traveler may be met in one clutch, or by an earlier winner.
+- A verdict or the "Start over?" question opens at its top, however short the screen. The focus is still on the button that closes it, so Enter does that at once, as Escape does.
 - A released damselfly can be called back for ten seconds, or until a reload.
 - The forecast doesn't say that a pair lacks an upright lean if they have a left and a right between them, since those cancel.
 - Pairing, feeding, emerging, releasing, keeping, discarding, holding up and starting over are refused, with a notice, if the game has changed since you saw it, as it may in another tab.

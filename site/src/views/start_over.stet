@@ -11,7 +11,11 @@ pub view StartOver(seen: Game, on.close) {
     on.close()
   }
 
+  // The focus starts at Cancel, which a short screen would scroll down to, past the warnings.
+  task start_at_top { Window.scroll("start-over", 0, 0) }
+
   <dialog.AlertDialog
+    id="start-over"
     class="start-over"
     aria-label="Start over?"
     aria-describedby="losses"

@@ -33,7 +33,11 @@ pub view Visit(showing: Showing) {
 
   live opinion = critique(showing.fly, @emblem)
 
+  // The focus starts at the last button, which a short screen would scroll down to.
+  task start_at_top { Window.scroll("visit", 0, 0) }
+
   <dialog.AlertDialog
+    id="visit"
     class="visit"
     aria-label={
       if showing.occasion is :design(_) { "The verdict" } else { "The collector's verdict" }
