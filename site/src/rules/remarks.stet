@@ -65,7 +65,11 @@ pub fn remarks(shown: Picture, emblem: Picture, verdict: Verdict) -> List<Remark
     .filter(i => shown.is_glazed[i] and emblem.is_glazed[i])
     .filter(i => is_bare(shown.lights[i]) != is_bare(emblem.lights[i]))
     .map(i => describe(shown, emblem, i))
-  if bare.is_empty() { said } else { [Remark { ..typical(bare), fault: :misshapen }] }
+  if bare.is_empty() { return said }
+
+  // Bare glass may go by another name where the wings lean apart, and "ivory" says it best.
+  plain = bare.filter(it => it.sets_bare_against_stained())
+  [Remark { ..typical(if plain.is_empty() { bare } else { plain }), fault: :misshapen }]
 }
 
 // Wings that rest at the wrong angle spoil everything else, so that comes first. The other faults
