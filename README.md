@@ -5,7 +5,7 @@ A game in a web page. You breed damselflies whose wings look like scattered glas
 It's written in Stet, whose pages are experimental, and it has been tried only in Chromium.
 
     stet run --watch    # serves it at http://127.0.0.1:8080, and needs Node 22.15 or later
-    stet test           # the page tests need Chromium
+    stet test           # the page tests need Chromium, and --scripts needs Python 3.10 too
     stet prove
     stet release        # writes the site to site/dist
 
@@ -20,6 +20,8 @@ Should a design that needs a collector's gift outlast starting over? The ticket 
 3. **Show the collector**, who either dots the places that miss and says why, or lights a window in your **gallery**.
 
 The front wings and the back wings each have three genes. One *pattern* hides another, *tints* mix, and *leans*, which set the angle at which the folded wings rest, add up. The field guide shows them all. If you'd rather not work an emblem out by eye, "Show the recipe" gives its genes and meals, and marks your stock against them. The game is saved in the browser as you go, where it outlasts a crash.
+
+In a dark or a light contrast theme, every room tells all that it does in ordinary colors. Pictures, swatches and drops of pigment keep their colors. A chosen damselfly, nymph or trait has a thick border. A gene that shows as wanted has a solid border, and a wrong one has none.
 
 Until the first window is lit, a line of advice gives the next step, so long as the recipe is open. While any damselfly at home would be accepted, the advice is just to show it, or the newest if there are several. If no nymph of the clutch, emerged or not, has a copy of a gene that the recipe needs, it names that gene and a damselfly at home who has it, in place of its words on hidden copies and pairing.
 
@@ -119,6 +121,7 @@ A saved gallery is trusted, so that a release which changes an emblem, the glass
 - The eight regulars' emblems each need feeding, and no child of two wild damselflies has all their traits. A simple simulated player wins each in 2 to 12 clutches.
 - The words of the "Start over?" question, its box, backing out, the cleared board and the count of designs that came along.
 - Two taps on one spot accept no question. Each is tried on five sizes of screen, scrolled to its worst place.
+- Contrast themes, in Chromium's emulation and not on Windows. Scripts in test/ compare the words, marks, swatches and states of each room with how they look in ordinary colors.
 - Saving, full storage, reading a save from the first release or with a window that wouldn't pass today, two tabs at once, a tab that missed another's save, a phone's width, dialogs on a short screen, the drawing board and starting over by keyboard, and the rest of the page. No test crashes the browser. One checks that the game is in the storage area that outlasts a crash.
 
 ## Where the brief was silent

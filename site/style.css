@@ -115,3 +115,13 @@ main > .alert { margin-bottom: 0.7rem }
 @media (max-width: 480px) {
   .masthead { column-gap: 0.25rem }
 }
+
+/* A contrast theme replaces every color but its own, and drops shadows and gradients. */
+@media (forced-colors: active) {
+  /* A color that's the message stays. */
+  .chip, .drop { forced-color-adjust: none }
+  .chip, .niche, meter { border: 1px solid CanvasText }
+
+  /* The look would fill a chosen tile, and its small print and marks couldn't be read on that. */
+  .tile[aria-pressed="true"] { forced-color-adjust: auto; border: 4px solid Highlight; background: ButtonFace; color: ButtonText }
+}

@@ -39,9 +39,9 @@ def compare(tab):
         for name, ordinary, forced in zip(marks, contrasts, tab.run("readMarks()"), strict=True):
             if forced < min(ordinary, 4.5):
                 faults.add(f"{theme}: {name} is harder to see")
-        for (name, ordinary), (_, forced) in zip(colors, tab.run("readColors()"), strict=True):
+        for (name, ordinary, _), (_, _, forced) in zip(colors, tab.run("readColors()"), strict=True):
             if forced != ordinary:
-                faults.add(f"{theme}: {name} has lost its color")
+                faults.add(f"{theme}: {name} has lost its color: {forced}, not {ordinary}")
         faults.update(f"{theme}: {names[i]} doesn't show" for i in states if not shows(tab, i))
 
 

@@ -24,8 +24,10 @@ window.findMarks = () => {
   return marks.map(it => it.name);
 };
 
+// Each swatch's name, the color that it's given, and the color that it has on the screen.
 window.readColors = () =>
-  inSight("[style*=background], .drop:not(:disabled *)").map(it => [placeOf(it), colorOf(it)]);
+  inSight("[style*=background], .drop").map(it =>
+    [placeOf(it), getComputedStyle(it).backgroundColor, `rgb(${colorOf(it).slice(0, 3).join(", ")})`]);
 
 // A state is a class or a control's setting that changes how an element looks, and not its size.
 window.findStates = ornaments => {

@@ -20,3 +20,7 @@ section :global(.drop) { width: 1.4rem; height: 1.4rem; font-size: 0.75rem }
 .foods { display: grid; grid-template-columns: repeat(3, 1fr); gap: 0.5rem }
 .helping { display: grid; grid-template-columns: repeat(3, auto); place-items: center; justify-content: center; gap: 0.2rem }
 .helping small { grid-column: 1 / -1 }
+
+@media (forced-colors: active) {
+  .tile:has(:checked) { padding: calc(0.25rem - 3px); border: 4px solid Highlight }
+}

@@ -59,3 +59,12 @@
 .pips span { width: 8px; height: 8px; border-radius: 50%; background: rgb(255 255 255 / 0.12) }
 .pips .shown { background: var(--right) }
 .pips .carried { border: 1.5px solid var(--halfway); background: none }
+
+/* A contrast theme paints a transparent border, and leaves only fills of its own colors. */
+@media (forced-colors: active) {
+  .gene { border-style: none }
+  .gene.shown { border: 2px solid Highlight }
+  .arrow, .pips span, .pips .shown { background: CanvasText }
+  .arrow.upright { opacity: 1 }
+  .pips span:not(.shown, .carried) { scale: 0.35 }
+}

@@ -23,3 +23,10 @@ dd.wanted { background: color-mix(in srgb, var(--right) 30%, transparent) }
 @media (max-width: 760px) {
   dl { grid-template-columns: 1fr }
 }
+
+/* A line stands in for the bar, and what's wanted is marked as it is on a gene card. */
+@media (forced-colors: active) {
+  dl > div { column-gap: 6px }
+  dd { border-bottom: 2px solid }
+  dd.wanted { border: 2px solid Highlight }
+}

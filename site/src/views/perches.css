@@ -9,3 +9,7 @@ li { position: relative; flex: none; width: 6.3rem; margin: 0 }
 .tile :global(.pips) { margin-top: 0.2rem }
 .release { position: absolute; top: 0; right: 0; color: var(--muted-foreground) }
 small { color: var(--muted-foreground); font-size: 0.72rem }
+
+@media (forced-colors: active) {
+  .tile[aria-pressed="true"] { padding: calc(0.5rem - 3px) 0 }
+}

@@ -49,3 +49,8 @@ li .tile { display: grid; gap: 0.35rem; width: 100%; height: 100%; padding: 0.5r
 @media (max-width: 760px) {
   .close-up { grid-template-columns: minmax(0, 1fr) }
 }
+
+@media (forced-colors: active) {
+  .food:disabled { border-color: GrayText; color: GrayText; opacity: 1 }
+  li .tile[aria-pressed="true"] { padding: calc(0.5rem - 3px) calc(0.45rem - 3px) }
+}

@@ -55,3 +55,7 @@ li::before {
   .verdict { grid-template-columns: minmax(0, 1fr) }
   .triumph { height: 16rem }
 }
+
+@media (forced-colors: active) {
+  li::before { outline: 1px solid }
+}
