@@ -9,10 +9,6 @@ It's written in Stet, whose pages are experimental, and it has been tried only i
     stet prove
     stet release        # writes the site to site/dist
 
-## An open question
-
-Should a design that needs a collector's gift outlast starting over? The ticket for "Keep my designs" asks for the player's designs to come along into what's otherwise just a new game. But every design has to be one that its game's wild damselflies can breed, and a save that breaks that rule is refused. So for now those designs stay behind, with a warning. To bring them, that rule would have to let a design wait until its gift comes again.
-
 ## How to play
 
 1. At the **light table**, choose two damselflies. Fold and spread their wings, read their genes, and pair them.
