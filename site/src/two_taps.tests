@@ -2,7 +2,7 @@
 import test_tabs { BrowserTab, css, wait }
 import ./rules/game { Game }
 import ./rules/samples { game_with_moon_nymph, sunburst, the_moon }
-import ./steps { open_on_phone, saved_game, tap_twice }
+import ./steps { at_board, click_all, open_on_phone, saved_game, tap_twice }
 
 with test_tabs
 
@@ -42,6 +42,27 @@ fn scroll_level(tab: BrowserTab, question: Question) {
   tab.hover(question.opener)
   tab.scroll_by(question.opener, 0.0, middle_of(tab, question.opener) - level)
   wait(1s)
+}
+
+fn center_of(tab: BrowserTab, control: Str) -> F64 {
+  box = tab.bounding_box(control)
+  box.x + box.width / 2.0
+}
+
+test "the accepting button is on the side of Cancel that's away from the press" {
+  var game = Game()
+  game.keep("My moon", the_moon())
+  tab = at_board(game)
+  tab.resize(1280, 900)
+  expect center_of(tab, "Discard My moon") < 640.0
+  tab.click("Discard My moon")
+  expect tab.is_visible("“My moon” will be gone for good.")
+  expect center_of(tab, "Discard it") > center_of(tab, "Cancel")
+
+  click_all(tab, ["Cancel", "Gallery"])
+  expect center_of(tab, "Start over") > 640.0
+  tab.click("Start over")
+  expect center_of(tab, "Let them all go") < center_of(tab, "Cancel")
 }
 
 test "two taps on one spot lose nothing, at any question, size of screen or scroll position" {

@@ -56,6 +56,32 @@ test "a newcomer is told to show Saffron, who'd win, and not Juniper, who came a
     == "Juniper has all six traits. Show the collector, or if it's too pale, breed another."
 }
 
+test "a nymph that can still have the recipe's meals comes before a misfed adult, until it can't" {
+  var game = game_with_moon_nymph()
+  game.pair([egg(true), egg(true), egg(false)])
+  expect feed_up_to(edit game, 0, Diet { azure: 5 }) and game.emerge(0) == 5
+  expect advice_in(game)
+    == "Nymph 2 has all six traits! Feed it 2 azure and 3 gold before it emerges."
+  expect feed_up_to(edit game, 1, Diet { azure: 3 })
+  expect advice_in(game)
+    == "Saffron has all six traits. Show the collector, or if it's too pale, breed another."
+}
+
+test "a clutch that lacks two genes is told of both" {
+  var game = Game()
+  game.choose(2)
+  game.pair([egg(false)])
+  expect game.emerge(0) == 3
+
+  // Opal is of Ember and Marigold. She passes on Marigold's azure and gold, but Ember's rays.
+  game.choose(2)
+  var luck = egg(false)
+  luck.back.pattern = egg(true).back.pattern
+  game.pair([luck])
+  expect advice_in(game)
+    == "The recipe needs moon in front and wash in back, which are lacking in this clutch. Breed from Selene, who has them."
+}
+
 // Feeds a nymph as far toward this diet as it will go, and says whether it got there.
 fn feed_up_to(edit game: Game, place: Size, diet: Diet) -> Bool {
   for meal in Pigment.all {

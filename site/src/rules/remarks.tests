@@ -1,6 +1,6 @@
 import ./collectors { regulars }
 import ./commissions { commission }
-import ./genes { Gene, Genome, Lean, both, gene }
+import ./genes { Gene, Genome, Lean, both, gene, wing_genes }
 import ./judge { judge }
 import ./pattern { Pattern }
 import ./pigment { Diet, Pigment }
@@ -106,6 +106,21 @@ test "a pale green that's called ivory isn't bare, so a design that lacks a meal
   expect verdict.misses.any(i => describe(shown, design, i).seen == "ivory")
   said = remarks(shown, design, verdict)
   expect not said.is_empty() and said.all(it => it.words().ends_with("It needs more azure."))
+}
+
+test "bare glass that isn't in the largest faults gets one remark, at a dot that's called ivory" {
+  design = Genome {
+    front: wing_genes(both(:orb), both(:rose)),
+    back: wing_genes(both(:night), both(:rose), lean: gene(:left, :upright)),
+  }
+
+  var genome = copy design
+  genome.front.pattern = both(:moon)
+  (shown, wanted) = (picture_of(genome, diet: Diet {}), picture_of(design, diet: Diet { rose: 4 }))
+  verdict = judge(shown, wanted)
+  expect verdict.likeness == 46
+  expect remarks(shown, wanted, verdict).map(it => it.words())
+    == ["Low down, I see pink where I want ivory. The shape is wrong, or out of place."]
 }
 
 test "an eclipse with its leans swapped has the right outline, so its shape is out of place" {

@@ -68,6 +68,14 @@ test "there's one aim at a time, and dropping it leaves the recipe shut" {
   expect aim_of(tab) is none and tab.count(css(".meals, .pips, .shown, .carried")) == 0
 }
 
+test "a shut recipe warns that opening it drops the aim, and with no aim there's no forecast" {
+  tab = open_game(aiming(Game(), "Sunburst", sunburst()))
+  expect tab.texts(css(".collector .recipe p")) == ["Opening it drops your aim."]
+  tab.click("Drop the aim")
+  expect tab.texts(css(".collector .recipe p")) == ["Work it out by eye, or peek."]
+  expect tab.texts(css(".pairing p")) == ["Their nymphs will hatch in the pond."]
+}
+
 test "the collector can be satisfied meanwhile, which leaves the aim alone" {
   tab = open_game(aiming(game_with_pale_winner(), "Sunburst", sunburst()))
   for control in ["Show Saffron to the collector", "Meet the next collector"] { tab.click(control) }

@@ -78,6 +78,22 @@ test "a sketch has up to five meals, and stays while the player is in another ro
   expect tab.is_disabled("One more azure meal") and not tab.is_disabled("One more rose meal")
 }
 
+// The color of a pair's chip, as CSS, and the name below it.
+fn chip_of(tab: BrowserTab, wing: Str) -> (Text?, List<Text>) {
+  mix = "[aria-label='{wing} wings'] .mix"
+  (tab.attribute(css("{mix} .chip"), "style"), tab.texts(css(mix)))
+}
+
+test "a chip shows and names each pair's color, and a meal deepens only its own pigment" {
+  tab = at_board(Game())
+  violet = chip_of(tab, "Front")
+  expect violet == ("background-color: rgb(157, 147, 221);", ["violet"])
+  expect chip_of(tab, "Back") == ("background-color: rgb(255, 224, 78);", ["yellow"])
+  for _ in 0..3 { tab.click("One more gold meal") }
+  expect chip_of(tab, "Back") == ("background-color: rgb(255, 185, 14);", ["amber"])
+  expect chip_of(tab, "Front") == violet
+}
+
 test "starting over clears the board" {
   tab = at_board(game_with_one_emblem())
   sketch_sunburst(tab)

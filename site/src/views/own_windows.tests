@@ -73,6 +73,18 @@ test "a damselfly that would satisfy the collector is still refused for another 
   expect tab.is_visible("Keep breeding") and saved_game(tab) == game
 }
 
+test "the verdict that lights a design names it, and says where the portrait goes" {
+  tab = open_game(aiming(game_with_pale_winner(), "My moon", the_moon()))
+  tab.click("Hold up to your design: Saffron")
+  expect tab.name_of(css("dialog")) == "The verdict"
+  expect tab.texts(css("dialog :is(p, h2, button)")) == [
+    "Your design is lit",
+    "My moon",
+    "Saffron stays with you, and a portrait goes up among your own windows in the gallery.",
+    "Carry on",
+  ]
+}
+
 test "a wild damselfly can light a sketch of herself, and no collector moves on" {
   set_time_limit(120s)
   tab = open_game(Game())

@@ -158,6 +158,29 @@ test "a later collector thanks the player in their own words, and the next bring
   expect tab.is_visible("The next collector has brought you a wild damselfly, Valentine.")
 }
 
+test "the last regular says that travelers will come, and nobody brings a gift" {
+  set_time_limit(120s)
+  var game = Game()
+  _ = play(edit game, 8)
+
+  // This takes the last window back, so that its winner can be shown again.
+  winner = game.book[game.gallery[7]]
+  tab = open_save(
+    json.encode(game).replace(json.encode(game.gallery), json.encode(game.gallery[..7].list()))
+  )
+  tab.click("Show {winner.name} to the collector")
+  expect tab.name_of(css("dialog")) == "The collector's verdict"
+  expect tab.texts(css("dialog :is(p, h2, button)")) == [
+    "Old Ysolde, the glazier",
+    "“There it is. You're a better glazier than I ever was.”",
+    "{winner.name} stays with you, and a portrait goes up in your gallery.",
+    "That's every collector in town. From now on, travelers will come with emblems of their own.",
+    "Meet the next collector",
+  ]
+
+  expect tab.count(css(".gift")) == 0
+}
+
 test "a reload during the verdict keeps the success, and it can't be claimed twice" {
   tab = winner_in_pond()
   tab.click("Show Saffron to the collector")
