@@ -1,6 +1,5 @@
 // What a collector says about the spots that miss. Like the verdict, it comes from pictures alone.
 import ./color_names { bare_glass, is_bare, name_of }
-import ./cut { heart_of_wing }
 import ./judge { Verdict }
 import ./picture { Picture, spots }
 import ./shape { Point }
@@ -154,42 +153,4 @@ fn typical(group: [Remark]) -> Remark {
   alike = by_colors.values().max_by(misses => misses.size) else panic("a group is never empty")
   alike.max_by(miss => alike.count(other => other.spot.distance(miss.spot) < 10.0))
     else panic("a group is never empty")
-}
-
-pub fn Remark.words(self) -> Text {
-  complaint = if @seen == @wanted {
-    "the {@wanted} is the wrong shade"
-  } else {
-    "I see {@seen} where I want {@wanted}"
-  }
-
-  advice = match @fault {
-    :out_of_line => "The wings rest at the wrong angle."
-    :misshapen => "The shape is wrong, or out of place."
-    :unexplained => "Get the angle right first."
-    :off_color(change) => "It needs {change.in_words()}."
-  }
-
-  "{place_of(@spot)}, {complaint}. {advice}"
-}
-
-fn place_of(spot: Point) -> Str {
-  place_name(third(spot.x - heart_of_wing.x), third(spot.y - heart_of_wing.y))
-}
-
-// Which third of the picture an offset from its center is in: -1, 0 or 1.
-fn third(offset: F64) -> Int {
-  if offset < -12.0 { -1 } else if offset > 12.0 { 1 } else { 0 }
-}
-
-table place_name(column: Int, row: Int) -> Str {
-  -1 | -1 => "At the upper left"
-  0  | -1 => "At the top"
-  1  | -1 => "At the upper right"
-  -1 | 0  => "On the left"
-  1  | 0  => "On the right"
-  -1 | 1  => "At the lower left"
-  0  | 1  => "Low down"
-  1  | 1  => "At the lower right"
-  _  | _  => "In the middle"
 }

@@ -5,10 +5,11 @@ import ./judge { judge }
 import ./pattern { Pattern }
 import ./pigment { Diet, Pigment }
 import ./samples { on_amber, picture_of }
+import ./wording { words_of }
 
 fn said_about(shown: Picture, collector: Size = 0) -> List<Text> {
   emblem = commission(collector).emblem.picture()
-  remarks(shown, emblem, judge(shown, emblem)).map(remark => remark.words())
+  remarks(shown, emblem, judge(shown, emblem)).map(words_of)
 }
 
 fn likeness_of(shown: Picture, collector: Size = 0) -> Int {
@@ -105,7 +106,7 @@ test "a pale green that's called ivory isn't bare, so a design that lacks a meal
   verdict = judge(shown, design)
   expect verdict.misses.any(i => describe(shown, design, i).seen == "ivory")
   said = remarks(shown, design, verdict)
-  expect not said.is_empty() and said.all(it => it.words().ends_with("It needs more azure."))
+  expect not said.is_empty() and said.all(it => words_of(it).ends_with("It needs more azure."))
 }
 
 test "bare glass that isn't in the largest faults gets one remark, at a dot that's called ivory" {
@@ -119,7 +120,7 @@ test "bare glass that isn't in the largest faults gets one remark, at a dot that
   (shown, wanted) = (picture_of(genome, diet: Diet {}), picture_of(design, diet: Diet { rose: 4 }))
   verdict = judge(shown, wanted)
   expect verdict.likeness == 46
-  expect remarks(shown, wanted, verdict).map(it => it.words())
+  expect remarks(shown, wanted, verdict).map(words_of)
     == ["Low down, I see pink where I want ivory. The shape is wrong, or out of place."]
 }
 
@@ -200,15 +201,4 @@ test "a refusal always comes with remarks, which point at spots that miss" (
   said = remarks(shown, emblem, verdict)
   expect said.is_empty() == verdict.is_accepted()
   expect said.all(remark => verdict.misses.any(i => spots[i] == remark.spot))
-}
-
-test "a place is named by the third of the picture that it's in" {
-  names = [-20.0, 0.0, 20.0].map(
-    y => [-20.0, 0.0, 20.0].map(x => place_of(Point { x, y: y - 89.0 })).join(", ")
-  )
-  expect names == [
-    "At the upper left, At the top, At the upper right",
-    "On the left, In the middle, On the right",
-    "At the lower left, Low down, At the lower right",
-  ]
 }

@@ -5,6 +5,7 @@ import ../rules/collectors { Commission, Emblem, regulars }
 import ../rules/commissions { commission }
 import ../rules/critique { Critique, critique }
 import ../rules/damselfly { Damselfly, Id }
+import ../rules/wording { words_of }
 import ../studio { Showing }
 import ./portrait { Portrait }
 
@@ -86,7 +87,7 @@ view Refusal(fly: Damselfly, emblem: Emblem, heading: Str, opinion: Critique) {
         "{opinion.verdict.likeness}% like the emblem"
       </p>
       <ol>
-        for i, remark in opinion.remarks key i { <li>{remark.words()}</li> }
+        for i, remark in opinion.remarks key i { <li>{words_of(remark)}</li> }
       </ol>
       <label>
         <input type="checkbox" role="switch" checked={edit @shows_marks}/>
