@@ -1,8 +1,8 @@
 // The words that collectors use for colors.
 import ./light { Light }
 
-// What they call glass that has no stain.
-pub const bare_glass = "ivory"
+// What they usually call glass that has no stain. `is_bare` says whether it really has none.
+pub const ivory = "ivory"
 
 // Flecks never take this much light, and any stain takes more. A name can't tell them apart where
 // wings rest at different angles: doubled flecks may be yellow there, and the palest green, ivory.
@@ -20,7 +20,7 @@ pub fn name_of(color: Light) -> Str {
 table name_of_gray(brightness: Int) -> Str {
   0..=84   => "black"
   85..=199 => "gray"
-  else     => bare_glass
+  else     => ivory
 }
 
 table name_of_hue(degrees: Int, is_dark: Bool, is_pale: Bool) -> Str {

@@ -1,5 +1,6 @@
-// What a collector says about the spots that miss. Like the verdict, it comes from pictures alone.
-import ./color_names { bare_glass, is_bare, name_of }
+// Which misses a collector points at, and what they blame. Like the verdict, it comes from the
+// pictures alone. wording.stet makes the sentences.
+import ./color_names { is_bare, ivory, name_of }
 import ./judge { Verdict }
 import ./picture { Picture, spots }
 import ./shape { Point }
@@ -27,14 +28,15 @@ spec fn is_consistent(said: [Remark]) -> Bool {
   }
 }
 
-// No meal stains bare glass or clears stained glass, so no pigment is blamed for either.
-spec fn leaves_bare_glass_alone(said: [Remark]) -> Bool {
+// Ivory is their word for bare glass, which no meal stains or clears, so no pigment is blamed.
+spec fn leaves_ivory_alone(said: [Remark]) -> Bool {
   every remark in said {
     if remark.fault is :off_color(_) { (remark.seen == "ivory") == (remark.wanted == "ivory") }
   }
 }
 
-// Both pictures have glass at this spot, and just one of them has it bare.
+// Both pictures have glass at this spot, and just one of them has it bare. This checks
+// `sets_bare_against_stained`, so it's written out apart from that.
 spec fn is_bare_in_one(shown: Picture, emblem: Picture, i: Size) -> Bool {
   i < spots.size
     and shown.is_glazed[i]
@@ -49,26 +51,101 @@ spec fn keeps_pigments_apart(said: [Remark]) -> Bool {
 }
 
 pub fn remarks(shown: Picture, emblem: Picture, verdict: Verdict) -> List<Remark> {
-  claim is_consistent(result) and leaves_bare_glass_alone(result) and keeps_pigments_apart(result)
+  claim is_consistent(result) and leaves_ivory_alone(result) and keeps_pigments_apart(result)
 
   // Nobody is sent off to change the meals while there's a dot that no meal can mend.
   claim if (any i in verdict.misses { is_bare_in_one(shown, emblem, i) }) {
     every remark in result { remark.fault is not :off_color(_) }
   }
 
-  said = weigh_together(largest_faults(verdict.misses.map(i => describe(shown, emblem, i))))
-  if said.all(it => it.fault is not :off_color(_)) { return said }
+  noticed = largest_faults(verdict.misses.map(i => describe(shown, emblem, i)))
+  settle_blame(noticed, shown, emblem, verdict.misses)
+}
 
-  // Bare glass can be outnumbered by other misses that seem to need the same pigment.
-  bare = verdict.misses
-    .filter(i => shown.is_glazed[i] and emblem.is_glazed[i])
-    .filter(i => is_bare(shown.lights[i]) != is_bare(emblem.lights[i]))
+// Taken alone, any wrong color looks like a matter of pigments. But a wrong shape or angle puts
+// good glass in the wrong place, and no meal can mend that. So the blame goes by the first of four
+// steps that applies.
+fn settle_blame(
+  noticed: [Remark],
+  shown: Picture,
+  emblem: Picture,
+  misses: [Size],
+) -> List<Remark> {
+  claim is_consistent(result) and leaves_ivory_alone(result) and keeps_pigments_apart(result)
+
+  // Sound advice on pigments gives way to one remark on the shape, if a dot has bare glass.
+  spec is_sound = is_consistent(noticed) and leaves_ivory_alone(noticed)
+  spec gives_way = is_sound
+    and (every remark in noticed { remark.fault is :off_color(_) })
+    and (any i in misses { is_bare_in_one(shown, emblem, i) })
+  claim if gives_way { result.size == 1 and result[0].fault == :misshapen }
+
+  // Otherwise no remark is dropped or moved, and only its blame on pigments can change.
+  claim gives_way or result.size == noticed.size
+  claim gives_way
+    or (every i, remark in noticed {
+      identical(result[i], Remark { ..remark, fault: result[i].fault })
+        and (remark.fault is :off_color(_) or result[i].fault == remark.fault)
+    })
+
+  // Advice that would mislead gives way to the shape, and sound advice only to a wrong angle.
+  claim gives_way
+    or (every i, remark in noticed {
+      if remark.fault is :off_color(_) { (result[i].fault == :misshapen) == not is_sound }
+    })
+
+  claim if is_sound and keeps_pigments_apart(noticed) and not gives_way {
+    identical(result, noticed)
+  }
+
+  // 1. The shape, if the remarks' own words would mislead. Here bare glass goes by its name.
+  if noticed.any(one => one.sets_ivory_against_color() or noticed.any(other => one.undoes(other))) {
+    return in_place_of_pigments(noticed, :misshapen)
+  }
+
+  // 2. The angle, if a remark already blames that and not a color.
+  if noticed.any(it => it.fault is not :off_color(_)) {
+    return in_place_of_pigments(noticed, :unexplained)
+  }
+
+  // 3. The shape, if any dot has bare glass, even one that got no remark. Here it goes by its
+  // color, and its name only chooses which of those dots to point at.
+  bare_dots = misses
+    .filter(i => sets_bare_against_stained(shown, emblem, i))
     .map(i => describe(shown, emblem, i))
-  if bare.is_empty() { return said }
+  if not bare_dots.is_empty() { return [Remark { ..clearest(bare_dots), fault: :misshapen }] }
 
-  // Bare glass may go by another name where the wings lean apart, and "ivory" says it best.
-  plain = bare.filter(it => it.sets_bare_against_stained())
-  [Remark { ..typical(if plain.is_empty() { bare } else { plain }), fault: :misshapen }]
+  // 4. The pigments.
+  noticed
+}
+
+fn in_place_of_pigments(noticed: [Remark], fault: Fault) -> List<Remark> {
+  noticed.map(it => if it.fault is :off_color(_) { Remark { ..it, fault } } else { it })
+}
+
+// Whether this asks for more of a pigment that the other asks for less of.
+fn Remark.undoes(self, other: Remark) -> Bool {
+  @fault is :off_color(ours)
+    and other.fault is :off_color(theirs)
+    and ours.more.any(it => theirs.less.has(it))
+}
+
+// Bare glass by its name, which is what the player hears.
+fn Remark.sets_ivory_against_color(self) -> Bool {
+  @fault is :off_color(_) and (@seen == ivory) != (@wanted == ivory)
+}
+
+// Bare glass by its color, which is what it really is. The two can differ where wings lean apart.
+fn sets_bare_against_stained(shown: Picture, emblem: Picture, i: Size) -> Bool {
+  shown.is_glazed[i]
+    and emblem.is_glazed[i]
+    and is_bare(shown.lights[i]) != is_bare(emblem.lights[i])
+}
+
+// "I see orange where I want red" explains nothing, so a dot that's called ivory is preferred.
+fn clearest(bare_dots: [Remark]) -> Remark {
+  called_ivory = bare_dots.filter(it => it.sets_ivory_against_color())
+  typical(if called_ivory.is_empty() { bare_dots } else { called_ivory })
 }
 
 // Wings that rest at the wrong angle spoil everything else, so that comes first. The other faults
@@ -82,54 +159,6 @@ fn largest_faults(misses: [Remark]) -> List<Remark> {
   groups.sort_by(group => (group[0].fault != :out_of_line, -group.size))
   groups.truncate(most_remarks)
   groups.map(group => typical(group))
-}
-
-// Taken alone, any wrong color looks like a matter of pigments. But a wrong shape or angle puts
-// good glass in the wrong place, and no meal can mend that.
-fn weigh_together(noticed: [Remark]) -> List<Remark> {
-  claim is_consistent(result) and leaves_bare_glass_alone(result) and keeps_pigments_apart(result)
-
-  // No remark is dropped or moved, and only its blame on pigments can change.
-  claim result.size == noticed.size
-  claim every i, remark in noticed {
-    identical(result[i], Remark { ..remark, fault: result[i].fault })
-      and (remark.fault is :off_color(_) or result[i].fault == remark.fault)
-  }
-
-  // Advice that would mislead gives way to the shape, and sound advice only to a wrong angle.
-  spec is_sound = is_consistent(noticed) and leaves_bare_glass_alone(noticed)
-  claim every i, remark in noticed {
-    if remark.fault is :off_color(_) { (result[i].fault == :misshapen) == not is_sound }
-  }
-
-  claim if is_sound and keeps_pigments_apart(noticed) { identical(result, noticed) }
-
-  instead: Fault = if is_shape_wrong(noticed) {
-    :misshapen
-  } else if noticed.any(it => it.fault is not :off_color(_)) {
-    :unexplained
-  } else {
-    return noticed
-  }
-
-  noticed.map(it => if it.fault is :off_color(_) { Remark { ..it, fault: instead } } else { it })
-}
-
-// Two pictures can't always tell what caused a miss, so this goes by two signs: a pigment that's
-// both lacking and in excess, and bare glass on one side where the other has stained glass.
-fn is_shape_wrong(noticed: [Remark]) -> Bool {
-  noticed.any(one => one.sets_bare_against_stained() or noticed.any(other => one.undoes(other)))
-}
-
-fn Remark.sets_bare_against_stained(self) -> Bool {
-  @fault is :off_color(_) and (@seen == bare_glass) != (@wanted == bare_glass)
-}
-
-// Whether this asks for more of a pigment that the other asks for less of.
-fn Remark.undoes(self, other: Remark) -> Bool {
-  @fault is :off_color(ours)
-    and other.fault is :off_color(theirs)
-    and ours.more.any(it => theirs.less.has(it))
 }
 
 fn describe(shown: Picture, emblem: Picture, i: Size) -> Remark {
