@@ -1,12 +1,12 @@
 import json
-import test_tabs { BrowserTab, TabStorageArea, css, open_blank_tab, open_tab, role, wait }
+import test_tabs { BrowserTab, TabStorageArea, css, open_blank_tab, open_tab, role }
 import ./paint/pixels { expect_portrait }
 import ./rules/game { Game }
 import ./rules/pigment { Diet, Pigment }
 import ./rules/samples { aiming, game_with_one_emblem, game_with_own_window, sunburst, the_moon }
 import ./rules/saving { first_release }
 import ./rules/sketch { sketch_of }
-import ./steps { at_board, on_table, open_game, open_save, saved_game, tab_to }
+import ./steps { at_board, click_all, on_table, open_game, open_save, saved_game, tab_to }
 
 with test_tabs
 
@@ -112,7 +112,7 @@ test "starting over doesn't bring back an earlier release's game" {
   tab = open_blank_tab()
   tab.store(:local, "game", json.encode(game_with_one_emblem()))
   tab.visit("/")
-  for control in ["Gallery", "Start over", "Let them all go"] { tab.click(control) }
+  click_all(tab, ["Gallery", "Start over", "Let them all go"])
   tab.reload()
   expect tab.is_visible("Request 1 of 8")
 }

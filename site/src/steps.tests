@@ -30,6 +30,15 @@ pub fn saved_game(tab: BrowserTab) -> Game {
   json.decode<Game>(tab.stored(:unsent, "game") else panic("nothing is saved"))
 }
 
+// Another tab saves this game, and this tab doesn't hear of it, as when it's frozen.
+pub fn miss(tab: BrowserTab, game: Game) {
+  tab.store(:unsent, "game", json.encode(game), is_heard: false)
+}
+
+pub fn click_all(tab: BrowserTab, controls: [Str]) {
+  for control in controls { tab.click(control) }
+}
+
 pub fn on_table(tab: BrowserTab) -> List<Text> { tab.texts(css(".label h2")) }
 
 // What a screen reader says for each of the six genes in a card.
@@ -47,10 +56,7 @@ pub fn meals_on_board(tab: BrowserTab) -> List<Text> { tab.texts(css(".helping s
 
 // This starts from the sketch that a new board has.
 pub fn sketch_sunburst(tab: BrowserTab) {
-  for control in ["Front pattern: orb", "First front tint: rose", "First back tint: rose"] {
-    tab.click(control)
-  }
-
+  click_all(tab, ["Front pattern: orb", "First front tint: rose", "First back tint: rose"])
   for _ in 0..3 { tab.click("One more rose meal") }
   for _ in 0..2 { tab.click("One more gold meal") }
 }
@@ -60,11 +66,11 @@ pub fn keep_as(tab: BrowserTab, title: Str) {
   tab.click("Keep as a design")
 }
 
-pub fn aim_of(tab: BrowserTab) -> Text? { tab.texts(css(".aim h2")).first() }
+pub fn titles(tab: BrowserTab) -> List<Text> { tab.texts(css(".designs h3")) }
 
-pub fn click_all(tab: BrowserTab, controls: [Str]) {
-  for control in controls { tab.click(control) }
-}
+pub fn refusals(tab: BrowserTab) -> List<Text> { tab.texts(css("form .alert")) }
+
+pub fn aim_of(tab: BrowserTab) -> Text? { tab.texts(css(".aim h2")).first() }
 
 // Presses Tab until a control has the focus, and then presses a key on it.
 pub fn tab_to(tab: BrowserTab, control: Str, key: Str = "enter") {

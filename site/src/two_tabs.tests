@@ -1,18 +1,13 @@
 // What one tab may do to a game that another has moved on.
 import json
-import test_tabs { BrowserTab, css, open_tab }
+import test_tabs { css, open_tab }
 import ./rules/game { Game }
 import ./rules/samples {
   egg, game_with_moon_nymph, game_with_one_emblem, game_with_sunburst, sunburst,
 }
-import ./steps { at_board, keep_as, open_game, saved_game }
+import ./steps { at_board, click_all, keep_as, miss, open_game, saved_game, titles }
 
 with test_tabs
-
-// Another tab saves this game, and this tab doesn't hear of it, as when it's frozen.
-fn miss(tab: BrowserTab, game: Game) {
-  tab.store(:unsent, "game", json.encode(game), is_heard: false)
-}
 
 test "a tab that missed a meal still asks before a new clutch displaces that nymph" {
   var game = game_with_moon_nymph()
@@ -32,9 +27,7 @@ test "a question that was left open doesn't cost the nymph that's fed in another
   first = open_game(game)
   first.click("Pair these two")
   second = open_tab("/")
-  for control in ["Pair these two", "Pair anyway", "Feed pollen, for gold"] {
-    second.click(control)
-  }
+  click_all(second, ["Pair these two", "Pair anyway", "Feed pollen, for gold"])
 
   newest = saved_game(second)
   first.click("Pair anyway")
@@ -68,12 +61,12 @@ test "a move that can't be undone is made only on the game that the player was l
   newest = moved_on(seen)[each(0..3)]
   tab = open_game(seen)
   miss(tab, newest)
-  for control in controls { tab.click(control) }
+  click_all(tab, controls)
   expect saved_game(tab) == newest
   expect tab.is_visible("The game had moved on, so that wasn't done. Here's how it stands now.")
 
   // Now that the player has seen it, the same move is made.
-  for control in controls { tab.click(control) }
+  click_all(tab, controls)
   if tab.is_visible("Pair anyway") { tab.click("Pair anyway") }
   expect saved_game(tab) != newest
 }
@@ -85,7 +78,7 @@ test "a sketch is kept only in the game that the player was looking at" {
   expect saved_game(tab) == game_with_sunburst()
   expect tab.is_visible("The game had moved on, so that wasn't done. Here's how it stands now.")
   tab.click("Keep as a design")
-  expect tab.texts(css(".designs h3")) == ["Sunburst", "Pale moon"]
+  expect titles(tab) == ["Sunburst", "Pale moon"]
 }
 
 test "a question that was left open discards nothing once another tab has made a move" {
@@ -95,7 +88,7 @@ test "a question that was left open discards nothing once another tab has made a
   second.click("Drawing board")
   keep_as(second, "Pale moon")
   first.click("Discard it")
-  expect first.texts(css(".designs h3")) == ["Sunburst", "Pale moon"]
+  expect titles(first) == ["Sunburst", "Pale moon"]
 }
 
 // Each room looks up damselflies by their numbers, which the new game doesn't have.

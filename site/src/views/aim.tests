@@ -1,4 +1,3 @@
-import json
 import test_tabs { BrowserTab, css, role }
 import ../paint/pixels { expect_portrait }
 import ../rules/game { Game }
@@ -6,7 +5,7 @@ import ../rules/samples {
   aiming, game_with_designs, game_with_pale_winner, game_with_sunburst, sunburst,
 }
 import ../rules/wings { grow }
-import ../steps { aim_of, at_board, genes_in, open_game, saved_game }
+import ../steps { aim_of, at_board, click_all, genes_in, miss, open_game, saved_game }
 
 with test_tabs
 
@@ -18,9 +17,7 @@ fn closest(tab: BrowserTab, button: Str) -> List<Text> {
 test "the marks, the odds, the forecast and the order follow the aim, until the recipe is opened" {
   set_time_limit(120s)
   tab = at_board(game_with_sunburst())
-  for control in ["Aim at Sunburst", "Light table", "Choose Selene", "Choose Ember"] {
-    tab.click(control)
-  }
+  click_all(tab, ["Aim at Sunburst", "Light table", "Choose Selene", "Choose Ember"])
 
   for is_reloaded in [false, true] {
     if is_reloaded { tab.reload() }
@@ -61,7 +58,7 @@ test "every room shows the aim's picture, genes and meals, and the collector's r
 
 test "there's one aim at a time, and dropping it leaves the recipe shut" {
   tab = at_board(game_with_designs(2))
-  for control in ["Aim at Study 1", "Aim at Study 2"] { tab.click(control) }
+  click_all(tab, ["Aim at Study 1", "Aim at Study 2"])
   expect aim_of(tab) == "Study 2" and tab.count(css(".designs [aria-pressed=true]")) == 1
   tab.click(each("Drop the aim", "Aim at Study 2"))
   tab.click("Light table")
@@ -78,7 +75,7 @@ test "a shut recipe warns that opening it drops the aim, and with no aim there's
 
 test "the collector can be satisfied meanwhile, which leaves the aim alone" {
   tab = open_game(aiming(game_with_pale_winner(), "Sunburst", sunburst()))
-  for control in ["Show Saffron to the collector", "Meet the next collector"] { tab.click(control) }
+  click_all(tab, ["Show Saffron to the collector", "Meet the next collector"])
   expect tab.is_visible("Choose Marina") and aim_of(tab) == "Sunburst"
 }
 
@@ -86,7 +83,7 @@ test "a tab that missed a discard aims at the design that was chosen, or at none
   var game = game_with_designs(3)
   tab = at_board(game)
   game.discard(copy game.portfolio.designs[0])
-  tab.store(:unsent, "game", json.encode(game), is_heard: false)
+  miss(tab, game)
   if each(true, false) {
     tab.click("Aim at Study 2")
     expect aim_of(tab) == "Study 2"

@@ -5,7 +5,7 @@ import ../rules/collectors { regulars }
 import ../rules/game { Game }
 import ../rules/samples { game_with_one_emblem, sunburst }
 import ../rules/wings { grow }
-import ../steps { at_board, meals_on_board, saved_game, sketch_sunburst }
+import ../steps { at_board, click_all, meals_on_board, saved_game, sketch_sunburst }
 
 with test_tabs
 
@@ -39,13 +39,11 @@ test "at request 6 the board offers leans to the right only, and can sketch Pia'
     expect offered(tab, group) == ["upright", "right", "far right"]
   }
 
-  for control in [
+  click_all(tab, [
     "Front pattern: sail", "First front tint: gold", "Second front tint: rose",
     "Front lean: far right", "Back pattern: tide", "First back tint: azure",
     "Second back tint: azure", "Back lean: far right", "One more azure meal", "One more gold meal",
-  ] {
-    tab.click(control)
-  }
+  ])
 
   for _ in 0..3 { tab.click("One more rose meal") }
   expect_folded_specimen(tab, "the sketch", regulars[5].emblem.wings())
@@ -73,7 +71,7 @@ test "a sketch has up to five meals, and stays while the player is in another ro
   sketch_sunburst(tab)
   expect meals_on_board(tab) == ["has no azure", "3 rose", "2 gold"] and tab.is_visible("5 of 5")
   expect tab.is_disabled("One more rose meal") and tab.is_disabled("One more gold meal")
-  for control in ["One less gold meal", "Pond", "Drawing board"] { tab.click(control) }
+  click_all(tab, ["One less gold meal", "Pond", "Drawing board"])
   expect meals_on_board(tab) == ["has no azure", "3 rose", "1 gold"]
   expect tab.is_disabled("One more azure meal") and not tab.is_disabled("One more rose meal")
 }
@@ -97,11 +95,9 @@ test "a chip shows and names each pair's color, and a meal deepens only its own 
 test "starting over clears the board" {
   tab = at_board(game_with_one_emblem())
   sketch_sunburst(tab)
-  for control in [
+  click_all(tab, [
     "Back pattern: tide", "Gallery", "Start over", "Let them all go", "Drawing board",
-  ] {
-    tab.click(control)
-  }
+  ])
 
   expect tab.is_checked("Front pattern: moon") and tab.is_checked("Back pattern: rays")
   expect meals_on_board(tab) == ["0 azure", "0 rose", "0 gold"]

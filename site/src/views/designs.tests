@@ -1,17 +1,16 @@
 import json
-import test_tabs { BrowserTab, css, open_tab, role, wait }
+import test_tabs { css, open_tab, role, wait }
 import ../paint/pixels { expect_folded_specimen, expect_portrait }
 import ../rules/campaign { play }
 import ../rules/game { Game }
 import ../rules/samples { game_with_designs, game_with_sunburst, sunburst }
 import ../rules/wings { grow }
-import ../steps { at_board, keep_as, meals_on_board, open_save, saved_game, sketch_sunburst }
+import ../steps {
+  at_board, click_all, keep_as, meals_on_board, miss, open_save, refusals, saved_game,
+  sketch_sunburst, titles,
+}
 
 with test_tabs
-
-fn titles(tab: BrowserTab) -> List<Text> { tab.texts(css(".designs h3")) }
-
-fn refusals(tab: BrowserTab) -> List<Text> { tab.texts(css("form .alert")) }
 
 test "a design is listed with its picture and meals, and a change to its copy leaves it alone" {
   set_time_limit(120s)
@@ -22,7 +21,7 @@ test "a design is listed with its picture and meals, and a change to its copy le
   keep_as(tab, "Sunburst")
   expect tab.value("Title") == ""
   tab.reload()
-  for control in ["Drawing board", "Copy to the board: Sunburst"] { tab.click(control) }
+  click_all(tab, ["Drawing board", "Copy to the board: Sunburst"])
   expect_folded_specimen(tab, "the sketch", wings)
 
   tab.click("Front pattern: moon")
@@ -37,7 +36,7 @@ test "a refusal says why and leaves the sketch in place, and a title is shown as
   set_time_limit(120s)
   tab = at_board(game_with_sunburst())
   sketch_sunburst(tab)
-  for control in ["First back tint: gold", "Second back tint: rose"] { tab.click(control) }
+  click_all(tab, ["First back tint: gold", "Second back tint: rose"])
   for title in ["Dawn", ""] {
     keep_as(tab, title)
     expect refusals(tab) == ["You've already kept these traits and meals, as “Sunburst”."]
@@ -62,9 +61,9 @@ test "a 25th design is refused until one is discarded, which asks first" {
   tab = at_board(game_with_designs(24))
   keep_as(tab, "One more")
   expect refusals(tab) == ["You already have 24 designs. Discard one to make room."]
-  for control in ["Discard Study 2", "Cancel"] { tab.click(control) }
+  click_all(tab, ["Discard Study 2", "Cancel"])
   expect tab.is_visible("24 of 24")
-  for control in ["Discard Study 2", "Discard it"] { tab.click(control) }
+  click_all(tab, ["Discard Study 2", "Discard it"])
   expect tab.is_visible("23 of 24") and refusals(tab) == []
   tab.click("Keep as a design")
   expect titles(tab)[..2] == ["Study 1", "Study 3"] and titles(tab).last() == "One more"
@@ -78,9 +77,9 @@ test "a heart can't be kept once another tab has started over, however often it'
   tab.click("Front pattern: heart")
   if each(true, false) {
     other = open_tab("/")
-    for control in ["Gallery", "Start over", "Let them all go"] { other.click(control) }
+    click_all(other, ["Gallery", "Start over", "Let them all go"])
   } else {
-    tab.store(:unsent, "game", json.encode(Game()), is_heard: false)
+    miss(tab, Game())
   }
 
   for _ in 0..3 { keep_as(tab, "Heart") }

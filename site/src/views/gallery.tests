@@ -3,7 +3,7 @@ import ../paint/pixels { expect_portrait }
 import ../rules/campaign { play }
 import ../rules/game { Game }
 import ../rules/samples { game_with_one_emblem, game_with_pale_winner }
-import ../steps { on_table, open_game }
+import ../steps { click_all, on_table, open_game }
 import ./save_button { expect_download }
 
 with test_tabs
@@ -71,7 +71,7 @@ test "starting over asks first" {
 
 test "starting over ends an offer to call back, which would name a damselfly of the old game" {
   tab = open_game(game_with_one_emblem())
-  for control in ["Release Opal", "Gallery", "Start over"] { tab.click(control) }
+  click_all(tab, ["Release Opal", "Gallery", "Start over"])
   expect tab.is_visible("Call back")
   tab.click("Let them all go")
   expect not tab.is_visible("Call back")

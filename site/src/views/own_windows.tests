@@ -8,7 +8,7 @@ import ../rules/light { Light }
 import ../rules/picture { spots }
 import ../rules/samples { aiming, game_with_own_window, game_with_pale_winner, sunburst, the_moon }
 import ../rules/saving { first_release }
-import ../steps { aim_of, click_all, keep_as, open_game, open_save, saved_game }
+import ../steps { aim_of, click_all, keep_as, miss, open_game, open_save, saved_game }
 
 with test_tabs
 
@@ -111,7 +111,7 @@ test "nothing is held up to an aim that another tab has changed" {
   seen = aiming(game_with_pale_winner(), "Sunburst", sunburst())
   newest = aiming(seen, "My moon", the_moon())
   tab = open_game(seen)
-  tab.store(:unsent, "game", json.encode(newest), is_heard: false)
+  miss(tab, newest)
   tab.click("Hold up to your design: Saffron")
   expect tab.count(css(".visit")) == 0 and saved_game(tab) == newest
   expect tab.is_visible("The game had moved on, so that wasn't done. Here's how it stands now.")

@@ -1,4 +1,3 @@
-import json
 import test_tabs { BrowserTab, css, open_tab, role, wait }
 import ../paint/pixels { expect_folded_specimen }
 import ../rules/breeding { is_child_of }
@@ -6,7 +5,7 @@ import ../rules/game { Game }
 import ../rules/pigment { Diet }
 import ../rules/samples { aiming, egg, game_with_moon_nymph, the_moon }
 import ../rules/wild { founders }
-import ../steps { genes_in, on_table, open_game, saved_game }
+import ../steps { click_all, genes_in, miss, on_table, open_game, saved_game }
 
 with test_tabs
 
@@ -47,7 +46,7 @@ test "meals deepen the swatches, until the nymph is full" {
   tab = at_pond()
   expect tab.texts(css(".swatch")) == ["Front: blue", "Back: yellow", "Overlap: green"]
   expect tab.is_disabled("Feed bloodworm, for rose")
-  for food in [algae, pollen, pollen, pollen] { tab.click(food) }
+  click_all(tab, [algae, pollen, pollen, pollen])
   expect tab.texts(css(".food small")) == ["1 eaten", "has no rose", "3 eaten"]
   expect tab.texts(css(".swatch")) == ["Front: blue", "Back: amber", "Overlap: green"]
   expect tab.is_visible("It has room for 1 more meal.")
@@ -87,12 +86,12 @@ test "a meal goes to the nymph that's being watched, and stays with it" {
 
 test "the pond says which meals each nymph still needs for the aim, or that it can't have them" {
   tab = open_game(aiming(game_with_moon_nymph(), "My moon", the_moon()))
-  for control in ["Pond", pollen, algae] { tab.click(control) }
+  click_all(tab, ["Pond", pollen, algae])
   expect tab.texts(css(".care .needs")) == ["It still needs 1 azure and 2 gold."]
   expect tab.texts(css(".clutch .needs"))
     == ["It still needs 1 azure and 2 gold.", "It still needs 2 azure and 3 gold."]
 
-  for food in [pollen, pollen] { tab.click(food) }
+  click_all(tab, [pollen, pollen])
   (last_meal, words) =
     each((algae, "It has had your design's meals."), (pollen, "It can't have your design's meals."))
   tab.click(last_meal)
@@ -154,7 +153,7 @@ test "a tab that missed a new clutch can't feed its nymph a pigment that it has 
   tab = open_game(game)
   tab.click("Pond")
   game.pair([egg(false)])
-  tab.store(:unsent, "game", json.encode(game), is_heard: false)
+  miss(tab, game)
   tab.click("Feed bloodworm, for rose")
   expect saved_game(tab) == game and tab.is_disabled("Feed bloodworm, for rose")
 }

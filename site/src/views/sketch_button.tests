@@ -2,7 +2,7 @@ import test_tabs { css }
 import ../paint/pixels { expect_folded_specimen }
 import ../rules/game { Game }
 import ../rules/samples { game_with_moon_nymph, game_with_one_emblem, game_with_pale_winner }
-import ../steps { meals_on_board, open_game, saved_game }
+import ../steps { click_all, meals_on_board, open_game, saved_game }
 
 with test_tabs
 
@@ -31,9 +31,7 @@ test "a nymph is sketched with the meals that it has had so far" {
   var game = game_with_moon_nymph()
   expect game.feed(1, :gold)
   tab = open_game(game)
-  for control in ["Pond", css(".clutch li:nth-child(2) button"), "Sketch this: nymph 2"] {
-    tab.click(control)
-  }
+  click_all(tab, ["Pond", css(".clutch li:nth-child(2) button"), "Sketch this: nymph 2"])
 
   expect tab.is_checked("Front pattern: orb") and tab.is_checked("Back pattern: wash")
   expect meals_on_board(tab) == ["0 azure", "has no rose", "1 gold"] and saved_game(tab) == game
@@ -41,15 +39,13 @@ test "a nymph is sketched with the meals that it has had so far" {
 
 test "an adult can be sketched where it emerged" {
   tab = open_game(game_with_pale_winner())
-  for control in ["Pond", "Sketch this: Saffron"] { tab.click(control) }
+  click_all(tab, ["Pond", "Sketch this: Saffron"])
   expect meals_on_board(tab) == ["2 azure", "has no rose", "2 gold"]
 }
 
 test "an adult that has been released can be sketched from its window" {
   tab = open_game(game_with_one_emblem())
-  for control in ["Choose Ember", "Release Saffron", "Gallery", "Sketch this: Saffron"] {
-    tab.click(control)
-  }
+  click_all(tab, ["Choose Ember", "Release Saffron", "Gallery", "Sketch this: Saffron"])
 
   expect meals_on_board(tab) == ["2 azure", "has no rose", "3 gold"]
 }

@@ -12,7 +12,7 @@ import ../rules/sketch { sketch_of }
 import ../rules/wings { grow }
 import ../steps {
   aim_of, at_board, click_all, keep_as, meals_on_board, open_game, open_on_phone, open_save,
-  saved_game, sketch_sunburst, tab_to, tap_twice,
+  refusals, saved_game, sketch_sunburst, tab_to, tap_twice, titles,
 }
 
 with test_tabs
@@ -28,10 +28,6 @@ fn start_over(tab: BrowserTab) {
 }
 
 fn question(tab: BrowserTab) -> List<Text> { tab.texts(css("dialog p, dialog li")) }
-
-fn titles(tab: BrowserTab) -> List<Text> { tab.texts(css(".designs h3")) }
-
-fn refusals(tab: BrowserTab) -> List<Text> { tab.texts(css("form .alert")) }
 
 fn sketch_the_moon(tab: BrowserTab) {
   click_all(tab, ["Light table", "Sketch this: Marigold", "Front pattern: moon"])

@@ -13,7 +13,7 @@ import ../rules/samples {
   well_fed,
 }
 import ../rules/shape { point }
-import ../steps { on_table, open_game, open_save, saved_game }
+import ../steps { miss, on_table, open_game, open_save, saved_game }
 
 with test_tabs
 
@@ -203,7 +203,7 @@ test "the right genes are refused if the nymph went hungry" {
 
 test "a tab that missed another's success shows the verdict of the collector who's there now" {
   tab = winner_in_pond()
-  tab.store(:unsent, "game", json.encode(game_with_one_emblem()), is_heard: false)
+  miss(tab, game_with_one_emblem())
   tab.click("Show Saffron to the collector")
   expect tab.texts(css(".visit .eyebrow")) == ["Captain Ferris"]
   expect tab.is_visible("Keep breeding") and saved_game(tab).gallery == [5]
@@ -215,7 +215,7 @@ test "a tab that missed a release doesn't promise a window to a damselfly that h
   game.choose(0)
   game.choose(1)
   game.release(5)
-  tab.store(:unsent, "game", json.encode(game), is_heard: false)
+  miss(tab, game)
   tab.click("Show Saffron to the collector")
   expect tab.count(css(".visit")) == 0 and saved_game(tab) == game
 }
