@@ -4,7 +4,7 @@ import ./paint/pixels { expect_portrait }
 import ./rules/game { Game }
 import ./rules/pigment { Diet, Pigment }
 import ./rules/samples { aiming, game_with_one_emblem, game_with_own_window, sunburst, the_moon }
-import ./rules/saving { first_release }
+import ./rules/saves { first_release }
 import ./rules/sketch { sketch_of }
 import ./steps { at_board, click_all, on_table, open_game, open_save, saved_game, tab_to }
 
@@ -139,12 +139,12 @@ test "a save whose window has a missing damselfly gives a new game, and its text
 const lost_save = css(".alert", showing: "couldn't be read")
 
 fn first_save_with_window(id: Size) -> Text {
-  first_release.utf8_lossy().replace(`"gallery":[5]`, "\"gallery\":[{id}]")
+  first_release.replace(`"gallery":[5]`, "\"gallery\":[{id}]")
 }
 
 test "a window whose damselfly wouldn't pass today stays lit, and play goes on" {
   set_time_limit(120s)
-  book = json.decode<Game>(first_release.utf8_lossy()).book
+  book = json.decode<Game>(first_release).book
   tab = open_tab("/")
   tab.store(each(TabStorageArea.unsent, :local), "game", first_save_with_window(4))
   for has_moved in [false, true] {

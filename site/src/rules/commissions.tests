@@ -1,14 +1,7 @@
-import ./damselfly { Damselfly }
 import ./genes { Gene, WingGenes }
 import ./judge { judge }
 import ./odds { perfect_eggs }
-import ./samples { picture_of }
-import ./wild { founders }
-
-// The wild damselflies that have arrived by the time that a commission opens.
-pub fn wild_stock(finished: Size) -> List<Damselfly> {
-  founders + regulars[..min(finished + 1, regulars.size)].filter_map(it => it.gift)
-}
+import ./samples { picture_of, wild_stock }
 
 fn can_supply(stock: [WingGenes], wanted: WingGenes) -> Bool {
   is_stocked(stock.map(it => it.pattern), wanted.pattern)

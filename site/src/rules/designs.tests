@@ -4,7 +4,7 @@ import ./pigment { Diet }
 import ./samples {
   game_with_designs, game_with_one_emblem, game_with_sunburst, sunburst, the_moon, upright,
 }
-import ./saving { first_release }
+import ./saves { first_release }
 
 fn titles(game: Game) -> List<Text> { game.portfolio.designs.map(it => it.title) }
 
@@ -55,7 +55,7 @@ test "discarding a design ends the aim only if it's the aim" {
 }
 
 test "a save from before the drawing board has no designs" {
-  expect json.decode<Game>(first_release.utf8_lossy()).portfolio == Portfolio()
+  expect json.decode<Game>(first_release).portfolio == Portfolio()
 }
 
 test "a save is refused if one of its designs couldn't be bred, or couldn't have been kept" {

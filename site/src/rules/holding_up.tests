@@ -1,13 +1,14 @@
 // Lighting a design, and breeding the damselfly that lights it.
 import json
 import ./breeding { Luck, Toss, WingLuck }
-import ./commissions { wild_stock }
 import ./damselfly { Damselfly, Id }
 import ./game { Game }
 import ./genes { Gene, Genome, WingGenes, gene }
 import ./pattern { Pattern }
 import ./pigment { Diet, Pigment }
-import ./samples { aiming, game_with_own_window, game_with_pale_winner, sunburst, the_moon }
+import ./samples {
+  aiming, game_with_own_window, game_with_pale_winner, sunburst, the_moon, wild_stock,
+}
 import ./sketch { Sketch, WingSketch, sketch_of }
 import ./stock { gives_lean, gives_pattern, gives_tint }
 import ./traits { Wing }

@@ -1,11 +1,14 @@
 // Genes, pictures and games that several tests use.
 import ./breeding { Luck, Toss, WingLuck }
+import ./collectors { regulars }
+import ./damselfly { Damselfly }
 import ./game { Game }
 import ./genes { Genome, Lean, both, wing_genes }
 import ./pattern { Pattern }
 import ./picture { Picture, fold }
 import ./pigment { Diet, Pigment }
 import ./sketch { Sketch, WingSketch, sketch_of }
+import ./wild { founders }
 import ./wings { grow }
 
 pub const well_fed = Diet { azure: 2, gold: 3 }
@@ -32,6 +35,11 @@ pub fn sunburst() -> Sketch {
 
 // Only Marina, who comes with the second collector, has a tide.
 pub fn sun_on_the_tide() -> Sketch { sunburst().with_side(:back, upright(:tide, :rose, :gold)) }
+
+// The wild damselflies that have arrived by the time that a commission opens.
+pub fn wild_stock(finished: Size) -> List<Damselfly> {
+  founders + regulars[..min(finished + 1, regulars.size)].filter_map(it => it.gift)
+}
 
 // An egg that gets every first copy from both parents, or every second copy.
 pub fn egg(gives_first: Bool) -> Luck {

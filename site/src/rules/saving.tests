@@ -5,8 +5,7 @@ import ./commissions { commission }
 import ./game { Game }
 import ./pigment { Diet }
 import ./samples { game_with_one_emblem }
-
-pub const first_release: [u8] = embed "saves/first_release.json"
+import ./saves { first_release }
 
 type SmallId = Int where 0 <= it < 9
 
@@ -43,7 +42,7 @@ test "a save of seven damselflies is refused if any one of its numbers is change
 }
 
 test "a save from the first release is read, though its winner was one meal short of the recipe" {
-  game = json.try_decode<Game>(first_release.utf8_lossy()) else panic("it was refused")
+  game = json.try_decode<Game>(first_release) else panic("it was refused")
   expect game.gallery == [5] and game.book[5].diet == Diet { azure: 2, gold: 2 }
   expect game.book[3].is_released and game.swimming(1)?.diet == Diet { gold: 1 }
 }

@@ -1,12 +1,12 @@
 // Which designs come along to a new game.
 import json
-import ./commissions { wild_stock }
 import ./designs { Refusal }
 import ./game { Game }
 import ./pattern { Pattern }
 import ./pigment { Diet }
 import ./samples {
   aiming, game_with_designs, game_with_own_window, sun_on_the_tide, sunburst, the_moon, upright,
+  wild_stock,
 }
 import ./sketch { Sketch, WingSketch }
 import ./wild { founders }

@@ -1,7 +1,6 @@
-import ./commissions { wild_stock }
 import ./genes { Genome }
 import ./pigment { Diet }
-import ./samples { on_amber }
+import ./samples { on_amber, wild_stock }
 import ./wild { founders }
 
 fn patterns(book: [Damselfly], wing: Wing) -> List<Pattern> {

@@ -1,10 +1,10 @@
 import test_tabs { css }
+import ../paint/downloads { expect_download }
 import ../paint/pixels { expect_portrait }
 import ../rules/campaign { play }
 import ../rules/game { Game }
 import ../rules/samples { game_with_one_emblem, game_with_pale_winner }
 import ../steps { click_all, on_table, open_game }
-import ./save_button { expect_download }
 
 with test_tabs
 

@@ -7,7 +7,7 @@ import ../rules/game { Game }
 import ../rules/light { Light }
 import ../rules/picture { spots }
 import ../rules/samples { aiming, game_with_own_window, game_with_pale_winner, sunburst, the_moon }
-import ../rules/saving { first_release }
+import ../rules/saves { first_release }
 import ../steps { aim_of, click_all, keep_as, miss, open_game, open_save, saved_game }
 
 with test_tabs
@@ -16,8 +16,8 @@ fn own_windows(tab: BrowserTab) -> List<Text> { tab.texts(css(".own h3, .own sma
 
 test "the first release's save can keep the moon, light it, and discard it, with no other change" {
   set_time_limit(180s)
-  first = json.decode<Game>(first_release.utf8_lossy())
-  tab = open_save(first_release.utf8_lossy())
+  first = json.decode<Game>(first_release)
+  tab = open_save(first_release)
   tab.click("Sketch this: Saffron")
   expect tab.count(css(".designs li, .alert")) == 0
   tab.click("One more gold meal")

@@ -7,7 +7,7 @@ import ../rules/samples {
   aiming, game_with_designs, game_with_one_emblem, game_with_own_window, game_with_sunburst,
   sun_on_the_tide, sunburst, the_moon, upright,
 }
-import ../rules/saving { first_release }
+import ../rules/saves { first_release }
 import ../rules/sketch { sketch_of }
 import ../rules/wings { grow }
 import ../steps {
@@ -76,7 +76,7 @@ test "two designs come along in order, to a new game with no aim and a cleared b
 
 test "a design that Saffron lit in the first release's save comes along unlit, and she doesn't" {
   set_time_limit(180s)
-  tab = open_save(first_release.utf8_lossy())
+  tab = open_save(first_release)
   click_all(tab, ["Sketch this: Saffron", "One more gold meal"])
   keep_as(tab, "My moon")
   click_all(tab, ["Aim at My moon", "Pond", "Hold up to your design: Saffron", "Carry on"])
