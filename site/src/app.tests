@@ -4,7 +4,7 @@ import ./paint/pixels { expect_portrait }
 import ./rules/game { Game }
 import ./rules/pigment { Diet, Pigment }
 import ./rules/samples { aiming, game_with_one_emblem, game_with_own_window, sunburst, the_moon }
-import ./rules/saves { first_release }
+import ./rules/saves { first_release, forge, forge_text }
 import ./rules/sketch { sketch_of }
 import ./steps { at_board, click_all, on_table, open_game, open_save, saved_game, tab_to }
 
@@ -123,13 +123,13 @@ test "a damaged save gives a new game" {
 }
 
 test "a save whose nymph became a missing damselfly gives a new game, with a pond that opens" {
-  tab = open_save(json.encode(game_with_one_emblem()).replace(`"adult":5`, `"adult":99`))
+  tab = open_save(forge(game_with_one_emblem(), `"adult":5`, `"adult":99`))
   tab.click("Pond")
   expect tab.is_visible("The pond is still") and tab.is_visible("Request 1 of 8")
 }
 
 test "a save whose window has a missing damselfly gives a new game, and its text is set aside" {
-  forged = json.encode(Game()).replace(`"gallery":[]`, `"gallery":[0,0,3]`)
+  forged = forge(Game(), `"gallery":[]`, `"gallery":[0,0,3]`)
   tab = open_save(forged)
   expect tab.is_visible("Request 1 of 8")
   tab.click("Choose Ember")
@@ -139,7 +139,7 @@ test "a save whose window has a missing damselfly gives a new game, and its text
 const lost_save = css(".alert", showing: "couldn't be read")
 
 fn first_save_with_window(id: Size) -> Text {
-  first_release.replace(`"gallery":[5]`, "\"gallery\":[{id}]")
+  forge_text(first_release, `"gallery":[5]`, "\"gallery\":[{id}]")
 }
 
 test "a window whose damselfly wouldn't pass today stays lit, and play goes on" {
@@ -180,9 +180,9 @@ test "whatever was saved, the page either shows that game or says it can't, and 
     honest,
     "",
     honest[..honest.size / 2],
-    honest.replace(`"tide"`, `"comet"`),
-    honest.replace(`"generation":2`, `"generation":1`),
-    honest.replace(`"gallery":[5]`, `"gallery":[5,7]`),
+    forge_text(honest, `"tide"`, `"comet"`),
+    forge_text(honest, `"generation":2`, `"generation":1`),
+    forge_text(honest, `"gallery":[5]`, `"gallery":[5,7]`),
   )
 
   area = each(TabStorageArea.unsent, :local)

@@ -8,6 +8,7 @@ import ../rules/genes { Genome, both, gene, wing_genes }
 import ../rules/pattern { Pattern }
 import ../rules/pigment { Diet, Pigment }
 import ../rules/samples { game_with_moon_nymph, game_with_one_emblem }
+import ../rules/saves { forge }
 import ../steps { open_game, saved_game }
 import ../rules/wings { grow }
 import ./pixels { expect_folded_specimen, expect_pads, expect_portrait, expect_spread_specimen }
@@ -22,7 +23,7 @@ const awkward = Genome {
 
 // Opens a new game in which Selene has been given other genes.
 fn open_with(genome: Genome) -> BrowserTab {
-  saved = json.encode(Game()).replace(json.encode(Game().book[0].genome), json.encode(genome))
+  saved = forge(Game(), json.encode(Game().book[0].genome), json.encode(genome))
   open_game(json.decode<Game>(saved))
 }
 

@@ -4,7 +4,7 @@ import ./pigment { Diet }
 import ./samples {
   game_with_designs, game_with_one_emblem, game_with_sunburst, sunburst, the_moon, upright,
 }
-import ./saves { first_release }
+import ./saves { first_release, is_refused }
 
 fn titles(game: Game) -> List<Text> { game.portfolio.designs.map(it => it.title) }
 
@@ -61,7 +61,6 @@ test "a save from before the drawing board has no designs" {
 test "a save is refused if one of its designs couldn't be bred, or couldn't have been kept" {
   var game = game_with_sunburst()
   game.keep("My moon", the_moon())
-  saved = json.encode(game)
   (honest, forged) = each(
     (`"pattern":"orb"`, `"pattern":"heart"`),
     (`"pattern":"rays"`, `"pattern":"orb"`),
@@ -71,6 +70,5 @@ test "a save is refused if one of its designs couldn't be bred, or couldn't have
     (json.encode(the_moon()), json.encode(sunburst())),
   )
 
-  expect saved.contains(honest) and json.try_decode<Game>(saved) == game
-  expect json.try_decode<Game>(saved.replace(honest, forged)) is none
+  expect is_refused(game, honest, forged)
 }

@@ -1,4 +1,5 @@
 import ./samples { egg, feed_for_amber, game_with_moon_nymph, game_with_one_emblem }
+import ./saves { is_refused }
 
 test "the first emblem can be bred in two generations, and then the next collector brings a gift" {
   var game = game_with_moon_nymph()
@@ -78,13 +79,6 @@ test "any game reads back as it was saved" (moves: List<Move>) {
   }
 
   expect json.try_decode<Game>(json.encode(game)) == game
-}
-
-// Whether the game's save stops being readable once some of its text is replaced.
-fn is_refused(game: Game, honest: Str, forged: Str) -> Bool {
-  saved = json.encode(game)
-  expect saved.contains(honest) and json.try_decode<Game>(saved) == game
-  json.try_decode<Game>(saved.replace(honest, forged)) is none
 }
 
 test "a saved game with a forged gene is refused" {

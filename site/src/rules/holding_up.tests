@@ -6,13 +6,11 @@ import ./game { Game }
 import ./genes { Gene, Genome, WingGenes, gene }
 import ./pattern { Pattern }
 import ./pigment { Diet, Pigment }
-import ./samples {
-  aiming, game_with_own_window, game_with_pale_winner, sunburst, the_moon, wild_stock,
-}
+import ./samples { aiming, game_with_own_window, game_with_pale_winner, sunburst, the_moon }
+import ./saves { forge, game_with_gifts, is_refused }
 import ./sketch { Sketch, WingSketch, sketch_of }
 import ./stock { gives_lean, gives_pattern, gives_tint }
 import ./traits { Wing }
-import ./wild { founders }
 
 test "only an adult at home that passes lights the aim, and then it can't be aimed at again" {
   var game = aiming(game_with_pale_winner(), "My moon", the_moon())
@@ -29,23 +27,21 @@ test "only an adult at home that passes lights the aim, and then it can't be aim
 }
 
 test "a design's saved window is trusted, exactly when its damselfly is in the stud book" {
-  saved = json.encode(game_with_own_window())
   id = each(0..9)
-  opened = json.try_decode<Game>(saved.replace(`"window":5`, "\"window\":{id}"))
+  opened = json.try_decode<Game>(forge(game_with_own_window(), `"window":5`, "\"window\":{id}"))
   expect opened.map(it => it.portfolio.designs[0].window == id)
     == (if id < 7 { true } else { none })
 }
 
 test "a save is refused if it aims at a lit or missing design, or has the recipe open as well" {
-  saved = json.encode(aiming(game_with_own_window(), "Sunburst", sunburst()))
+  game = aiming(game_with_own_window(), "Sunburst", sunburst())
   (honest, forged) = each(
     (`"aim":1`, `"aim":0`),
     (`"aim":1`, `"aim":2`),
     (`"is_recipe_open":false`, `"is_recipe_open":true`),
   )
 
-  expect json.try_decode<Game>(saved) is not none
-  expect json.try_decode<Game>(saved.replace(honest, forged)) is none
+  expect is_refused(game, honest, forged)
 }
 
 // The coins by which each parent passes on its copy of the wanted genes, wherever it has that copy.
@@ -133,10 +129,9 @@ test "whatever the board offers can be kept, bred from the wild stock, and lit" 
   diet: Diet,
 ) {
   set_time_limit(180s)
-  wild = wild_stock(Int(request) % 8)
-  sketch = Sketch(offered(wild, :front, front), offered(wild, :back, back), diet)
-  stocked = json.encode(Game()).replace(json.encode(founders), json.encode(wild))
-  var game = aiming(json.decode<Game>(stocked), "Mine", sketch)
+  stocked = game_with_gifts(Int(request) % 8)
+  sketch = Sketch(offered(stocked.book, :front, front), offered(stocked.book, :back, back), diet)
+  var game = aiming(stocked, "Mine", sketch)
   mother = gather(edit game, sketch.genome(), 0)
   father = gather(edit game, sketch.genome(), 1)
   id = raise(edit game, mother, father, sketch.genome(), diet: sketch.diet)

@@ -5,7 +5,7 @@ import ./commissions { commission }
 import ./game { Game }
 import ./pigment { Diet }
 import ./samples { game_with_one_emblem }
-import ./saves { first_release }
+import ./saves { first_release, forge }
 
 type SmallId = Int where 0 <= it < 9
 
@@ -14,14 +14,14 @@ test "a gallery is read as it was saved, exactly when its damselflies are in the
   gallery: List<SmallId>,
 ) {
   game = game_with_one_emblem()
-  saved = json.encode(game).replace(`"gallery":[5]`, `"gallery":` + json.encode(gallery))
+  saved = forge(game, `"gallery":[5]`, `"gallery":` + json.encode(gallery))
   opened = json.try_decode<Game>(saved)
   expect (opened is not none) == gallery.all(id => id < 7)
   if opened is some(trusted) { expect json.encode(trusted) == saved }
 }
 
 test "after a window that wouldn't pass today, the next has to be earned, and can be" {
-  saved = json.encode(game_with_one_emblem()).replace(`"gallery":[5]`, `"gallery":[4]`)
+  saved = forge(game_with_one_emblem(), `"gallery":[5]`, `"gallery":[4]`)
   var game = json.decode<Game>(saved)
   expect not game.show(4) and not game.show(5)
   _ = play(edit game, 1)

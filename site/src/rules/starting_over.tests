@@ -6,10 +6,9 @@ import ./pattern { Pattern }
 import ./pigment { Diet }
 import ./samples {
   aiming, game_with_designs, game_with_own_window, sun_on_the_tide, sunburst, the_moon, upright,
-  wild_stock,
 }
+import ./saves { game_with_gifts }
 import ./sketch { Sketch, WingSketch }
-import ./wild { founders }
 import ./traits { Trait }
 
 test "starting over gives just the game in which the same designs have been kept anew" {
@@ -42,9 +41,8 @@ test "a design that needs a gift stays behind, and those around it come along" {
 test "with every gift, just the upright orbs and moons on rays or a wash come along" {
   set_time_limit(120s)
   figure = Pattern.all.filter(it => it.is_figure)[each(0..7)]
-  stocked = json.encode(Game()).replace(json.encode(founders), json.encode(wild_stock(7)))
   (front_lean, back_lean) = each((0, 0), (1, 0), (0, -2))
-  var game = json.decode<Game>(stocked), expected = List<Text>()
+  var game = game_with_gifts(7), expected = List<Text>()
   for ground in Pattern.all.filter(it => not it.is_figure) {
     front = WingSketch { ..upright(figure, :azure, :gold), lean_steps: front_lean }
     back = WingSketch { ..upright(ground, :rose, :azure), lean_steps: back_lean }

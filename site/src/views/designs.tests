@@ -1,9 +1,9 @@
-import json
 import test_tabs { css, open_tab, role, wait }
 import ../paint/pixels { expect_folded_specimen, expect_portrait }
 import ../rules/campaign { play }
 import ../rules/game { Game }
 import ../rules/samples { game_with_designs, game_with_sunburst, sunburst }
+import ../rules/saves { forge }
 import ../rules/wings { grow }
 import ../steps {
   at_board, click_all, keep_as, meals_on_board, miss, open_save, refusals, saved_game,
@@ -93,7 +93,7 @@ test "a heart can't be kept once another tab has started over, however often it'
 
 test "a new game's save with a design that has a heart is refused, with the notice" {
   pattern = each("moon", "heart")
-  saved = json.encode(game_with_sunburst()).replace(`"pattern":"orb"`, "\"pattern\":\"{pattern}\"")
+  saved = forge(game_with_sunburst(), `"pattern":"orb"`, "\"pattern\":\"{pattern}\"")
   tab = open_save(saved)
   tab.click("Drawing board")
   expect tab.is_visible(css(".alert", showing: "couldn't be read")) == (pattern == "heart")

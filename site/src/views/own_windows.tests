@@ -7,7 +7,7 @@ import ../rules/game { Game }
 import ../rules/light { Light }
 import ../rules/picture { spots }
 import ../rules/samples { aiming, game_with_own_window, game_with_pale_winner, sunburst, the_moon }
-import ../rules/saves { first_release }
+import ../rules/saves { first_release, forge }
 import ../steps { aim_of, click_all, keep_as, miss, open_game, open_save, saved_game }
 
 with test_tabs
@@ -100,7 +100,7 @@ test "a wild damselfly can light a sketch of herself, and no collector moves on"
 }
 
 test "a design's window shows its own damselfly, even one that wouldn't pass today" {
-  tab = open_save(json.encode(game_with_own_window()).replace(`"window":5`, `"window":2`))
+  tab = open_save(forge(game_with_own_window(), `"window":5`, `"window":2`))
   tab.click("Gallery")
   expect own_windows(tab) == ["My moon", "Ember, wild"]
   wait(1s)

@@ -12,6 +12,7 @@ import ../rules/samples {
   feed_for_amber, game_with_moon_nymph, game_with_one_emblem, game_with_pale_winner, on_amber,
   well_fed,
 }
+import ../rules/saves { forge, without_last_window }
 import ../rules/shape { point }
 import ../steps { miss, on_table, open_game, open_save, saved_game }
 
@@ -71,7 +72,7 @@ test "a collector who sees a wrong angle says that first, and names no pigment" 
   var tipped = copy Game().book[0]
   (tipped.genome, tipped.diet) = (on_amber(:moon), well_fed)
   tipped.genome.front.lean = gene(:left, :upright)
-  tab = open_save(json.encode(Game()).replace(json.encode(Game().book[0]), json.encode(tipped)))
+  tab = open_save(forge(Game(), json.encode(Game().book[0]), json.encode(tipped)))
   tab.click("Show Selene to the collector")
   expect tab.texts(css(".likeness")) == ["71% like the emblem"]
   expect tab.texts(css(".visit li")) == [
@@ -149,11 +150,8 @@ test "the right picture delights the collector, and the next one arrives with a 
 test "a later collector thanks the player in their own words, and the next brings their own gift" {
   var game = game_with_one_emblem()
   _ = play(edit game, 1)
-
-  // This takes the second window back, so that its winner can be shown again.
-  winner = game.gallery[1]
-  tab = open_game(json.decode<Game>(json.encode(game).replace("[5,{winner}]", "[5]")))
-  tab.click("Show {game.book[winner].name} to the collector")
+  tab = open_game(without_last_window(game))
+  tab.click("Show {game.book[game.gallery[1]].name} to the collector")
   expect tab.is_visible("“I can almost smell the salt.”")
   expect tab.is_visible("The next collector has brought you a wild damselfly, Valentine.")
 }
@@ -162,12 +160,8 @@ test "the last regular says that travelers will come, and nobody brings a gift" 
   set_time_limit(120s)
   var game = Game()
   _ = play(edit game, 8)
-
-  // This takes the last window back, so that its winner can be shown again.
   winner = game.book[game.gallery[7]]
-  tab = open_save(
-    json.encode(game).replace(json.encode(game.gallery), json.encode(game.gallery[..7].list()))
-  )
+  tab = open_game(without_last_window(game))
   tab.click("Show {winner.name} to the collector")
   expect tab.name_of(css("dialog")) == "The collector's verdict"
   expect tab.texts(css("dialog :is(p, h2, button)")) == [
