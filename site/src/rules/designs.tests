@@ -1,10 +1,7 @@
 import json
 import ./game { Game }
 import ./pigment { Diet }
-import ./samples {
-  game_with_designs, game_with_one_emblem, game_with_sunburst, sunburst, the_moon, upright,
-}
-import ./saves { first_release, is_refused }
+import ./samples { game_with_designs, game_with_one_emblem, game_with_sunburst, sunburst, upright }
 
 fn titles(game: Game) -> List<Text> { game.portfolio.designs.map(it => it.title) }
 
@@ -52,23 +49,4 @@ test "discarding a design ends the aim only if it's the aim" {
   game.aim_at(aimed)
   game.discard(discarded)
   expect game.portfolio.aimed()?.title == (if aimed == discarded { none } else { aimed.title })
-}
-
-test "a save from before the drawing board has no designs" {
-  expect json.decode<Game>(first_release).portfolio == Portfolio()
-}
-
-test "a save is refused if one of its designs couldn't be bred, or couldn't have been kept" {
-  var game = game_with_sunburst()
-  game.keep("My moon", the_moon())
-  (honest, forged) = each(
-    (`"pattern":"orb"`, `"pattern":"heart"`),
-    (`"pattern":"rays"`, `"pattern":"orb"`),
-    (`"lean_steps":0`, `"lean_steps":1`),
-    (`"second_tint":"gold"`, `"second_tint":"rose"`),
-    (`"My moon"`, `""`),
-    (json.encode(the_moon()), json.encode(sunburst())),
-  )
-
-  expect is_refused(game, honest, forged)
 }

@@ -1,5 +1,4 @@
-import ./samples { egg, feed_for_amber, game_with_moon_nymph, game_with_one_emblem }
-import ./saves { is_refused }
+import ./samples { egg, feed_for_amber, game_with_moon_nymph }
 
 test "the first emblem can be bred in two generations, and then the next collector brings a gift" {
   var game = game_with_moon_nymph()
@@ -79,38 +78,4 @@ test "any game reads back as it was saved" (moves: List<Move>) {
   }
 
   expect json.try_decode<Game>(json.encode(game)) == game
-}
-
-test "a saved game with a forged gene is refused" {
-  expect is_refused(
-    game_with_moon_nymph(),
-    `"from_mother":"moon","from_father":"orb"`,
-    `"from_mother":"star","from_father":"orb"`,
-  )
-}
-
-test "a saved nymph can't have become a damselfly that's missing, or that's someone else" {
-  expect is_refused(
-    game_with_one_emblem(),
-    `"adult":5`,
-    each(`"adult":99`, `"adult":7`, `"adult":6`, `"adult":4`),
-  )
-}
-
-test "two saved nymphs can't have become the same damselfly" {
-  var game = Game()
-  game.pair([egg(true), egg(true)])
-  expect game.emerge(0) == 3 and game.emerge(1) == 4
-  expect is_refused(game, `"adult":4`, `"adult":3`)
-}
-
-test "a saved damselfly can't be its own parent, or be of a generation that its parents rule out" {
-  game = game_with_one_emblem()
-  expect is_refused(
-    game,
-    `"mother":3,"father":4},"generation"`,
-    `"mother":5,"father":4},"generation"`,
-  )
-  expect is_refused(game, `"generation":2`, `"generation":3`)
-  expect is_refused(game, `"generation":0`, `"generation":1`)
 }

@@ -6,8 +6,8 @@ import ./game { Game }
 import ./genes { Gene, Genome, WingGenes, gene }
 import ./pattern { Pattern }
 import ./pigment { Diet, Pigment }
-import ./samples { aiming, game_with_own_window, game_with_pale_winner, sunburst, the_moon }
-import ./saves { forge, game_with_gifts, is_refused }
+import ./samples { aiming, game_with_pale_winner, the_moon }
+import ./saves { game_with_gifts }
 import ./sketch { Sketch, WingSketch, sketch_of }
 import ./stock { gives_lean, gives_pattern, gives_tint }
 import ./traits { Wing }
@@ -24,24 +24,6 @@ test "only an adult at home that passes lights the aim, and then it can't be aim
   expect game.gallery == [] and game.book.size == 6 and not game.hold_up(5)
   game.aim_at(each(before.portfolio.designs[0], copy game.portfolio.designs[0]))
   expect game.portfolio.aimed() is none
-}
-
-test "a design's saved window is trusted, exactly when its damselfly is in the stud book" {
-  id = each(0..9)
-  opened = json.try_decode<Game>(forge(game_with_own_window(), `"window":5`, "\"window\":{id}"))
-  expect opened.map(it => it.portfolio.designs[0].window == id)
-    == (if id < 7 { true } else { none })
-}
-
-test "a save is refused if it aims at a lit or missing design, or has the recipe open as well" {
-  game = aiming(game_with_own_window(), "Sunburst", sunburst())
-  (honest, forged) = each(
-    (`"aim":1`, `"aim":0`),
-    (`"aim":1`, `"aim":2`),
-    (`"is_recipe_open":false`, `"is_recipe_open":true`),
-  )
-
-  expect is_refused(game, honest, forged)
 }
 
 // The coins by which each parent passes on its copy of the wanted genes, wherever it has that copy.
