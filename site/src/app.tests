@@ -6,7 +6,7 @@ import ./rules/pigment { Diet, Pigment }
 import ./rules/samples { aiming, game_with_one_emblem, game_with_own_window, sunburst, the_moon }
 import ./rules/saves { first_release, forge, forge_text }
 import ./rules/sketch { sketch_of }
-import ./steps { at_board, click_all, on_table, open_game, open_save, saved_game, tab_to }
+import ./steps { at_board, on_table, open_game, open_save, saved_game, tab_to }
 
 with test_tabs
 
@@ -106,15 +106,6 @@ test "a game that an earlier release saved is played on from, and stays there fo
   tab.reload()
   expect on_table(tab) == ["Ember", "Marina"] and saved_game(tab).gallery == [5]
   expect tab.stored(:local, "game") == earlier
-}
-
-test "starting over doesn't bring back an earlier release's game" {
-  tab = open_blank_tab()
-  tab.store(:local, "game", json.encode(game_with_one_emblem()))
-  tab.visit("/")
-  click_all(tab, ["Gallery", "Start over", "Let them all go"])
-  tab.reload()
-  expect tab.is_visible("Request 1 of 8")
 }
 
 test "a damaged save gives a new game" {

@@ -1,6 +1,6 @@
 // Steps and questions that the page tests share.
 import json
-import test_tabs { BrowserTab, css, open_blank_tab, wait }
+import test_tabs { BrowserTab, css, open_blank_tab }
 import ./rules/game { Game }
 
 pub fn open_game(game: Game) -> BrowserTab { open_save(json.encode(game)) }
@@ -70,6 +70,8 @@ pub fn titles(tab: BrowserTab) -> List<Text> { tab.texts(css(".designs h3")) }
 
 pub fn refusals(tab: BrowserTab) -> List<Text> { tab.texts(css("form .alert")) }
 
+pub fn own_windows(tab: BrowserTab) -> List<Text> { tab.texts(css(".own h3, .own small")) }
+
 pub fn aim_of(tab: BrowserTab) -> Text? { tab.texts(css(".aim h2")).first() }
 
 // Presses Tab until a control has the focus, and then presses a key on it.
@@ -80,15 +82,4 @@ pub fn tab_to(tab: BrowserTab, control: Str, key: Str = "enter") {
   }
 
   panic("the keyboard can't reach {control}")
-}
-
-// The first tap is on a point of a control, and the second on whatever has come to that spot.
-pub fn tap_twice(tab: BrowserTab, control: Str, x: F64, y: F64, pause: Duration) {
-  tab.finger_down(control, x, y)
-  box = tab.bounding_box(control)
-  tab.finger_up()
-  wait(pause)
-  question = tab.bounding_box(css("dialog"))
-  tab.finger_down(css("dialog"), box.x + x - question.x, box.y + y - question.y)
-  tab.finger_up()
 }

@@ -1,8 +1,9 @@
 // A second tap on one spot never accepts the question that the first tap opened.
 import test_tabs { BrowserTab, css, wait }
+import ./rules/campaign { play }
 import ./rules/game { Game }
 import ./rules/samples { game_with_moon_nymph, sunburst, the_moon }
-import ./steps { at_board, click_all, open_on_phone, saved_game, tap_twice }
+import ./steps { at_board, click_all, open_on_phone, saved_game }
 
 with test_tabs
 
@@ -26,6 +27,17 @@ fn game_with_much_to_lose(has_designs: Bool) -> Game {
   }
 
   game
+}
+
+// The first tap is on a point of a control, and the second on whatever has come to that spot.
+fn tap_twice(tab: BrowserTab, control: Str, x: F64, y: F64, pause: Duration) {
+  tab.finger_down(control, x, y)
+  box = tab.bounding_box(control)
+  tab.finger_up()
+  wait(pause)
+  question = tab.bounding_box(css("dialog"))
+  tab.finger_down(css("dialog"), box.x + x - question.x, box.y + y - question.y)
+  tab.finger_up()
 }
 
 fn middle_of(tab: BrowserTab, control: Str) -> F64 {
@@ -87,4 +99,22 @@ test "two taps on one spot lose nothing, at any question, size of screen or scro
   tab.tap(question.opener)
   tab.tap(question.accept)
   expect saved_game(tab) != game
+}
+
+test "two slow taps on Start over leave ten windows lit, on a phone" {
+  set_time_limit(180s)
+  var game = Game()
+  _ = play(edit game, 10)
+  tab = open_on_phone(game, 390, 844)
+  for pause in [700ms, 3s] {
+    for (x, y) in [(6.0, 3.0), (40.0, 14.0), (74.0, 24.0)] {
+      tab.click("Gallery")
+      tap_twice(tab, "Start over", x, y, pause)
+      tab.reload()
+      expect saved_game(tab) == game
+    }
+  }
+
+  for control in ["Gallery", "Start over", "Let them all go"] { tab.tap(control) }
+  expect saved_game(tab) == Game()
 }

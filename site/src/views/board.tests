@@ -91,14 +91,3 @@ test "a chip shows and names each pair's color, and a meal deepens only its own 
   expect chip_of(tab, "Back") == ("background-color: rgb(255, 185, 14);", ["amber"])
   expect chip_of(tab, "Front") == violet
 }
-
-test "starting over clears the board" {
-  tab = at_board(game_with_one_emblem())
-  sketch_sunburst(tab)
-  click_all(tab, [
-    "Back pattern: tide", "Gallery", "Start over", "Let them all go", "Drawing board",
-  ])
-
-  expect tab.is_checked("Front pattern: moon") and tab.is_checked("Back pattern: rays")
-  expect meals_on_board(tab) == ["0 azure", "0 rose", "0 gold"]
-}

@@ -3,8 +3,8 @@ import ../paint/downloads { expect_download }
 import ../paint/pixels { expect_portrait }
 import ../rules/campaign { play }
 import ../rules/game { Game }
-import ../rules/samples { game_with_one_emblem, game_with_pale_winner }
-import ../steps { click_all, on_table, open_game }
+import ../rules/samples { game_with_pale_winner }
+import ../steps { open_game }
 
 with test_tabs
 
@@ -56,23 +56,4 @@ test "once all eight windows are lit, a traveler arrives" {
   tab.click("Gallery")
   expect tab.count(css(".unlit")) == 0
     and tab.texts(css("li h3")).last() == "An indigo swift among the stars"
-}
-
-test "starting over asks first" {
-  tab = open_game(game_with_one_emblem())
-  tab.click("Gallery")
-  tab.click("Start over")
-  tab.click("Cancel")
-  expect tab.is_visible("Request 2 of 8")
-  tab.click("Start over")
-  tab.click("Let them all go")
-  expect tab.is_visible("Request 1 of 8") and on_table(tab) == ["Selene", "Marigold"]
-}
-
-test "starting over ends an offer to call back, which would name a damselfly of the old game" {
-  tab = open_game(game_with_one_emblem())
-  click_all(tab, ["Release Opal", "Gallery", "Start over"])
-  expect tab.is_visible("Call back")
-  tab.click("Let them all go")
-  expect not tab.is_visible("Call back")
 }

@@ -8,11 +8,9 @@ import ../rules/light { Light }
 import ../rules/picture { spots }
 import ../rules/samples { aiming, game_with_own_window, game_with_pale_winner, sunburst, the_moon }
 import ../rules/saves { first_release, forge }
-import ../steps { aim_of, click_all, keep_as, miss, open_game, open_save, saved_game }
+import ../steps { aim_of, click_all, keep_as, miss, open_game, open_save, own_windows, saved_game }
 
 with test_tabs
-
-fn own_windows(tab: BrowserTab) -> List<Text> { tab.texts(css(".own h3, .own small")) }
 
 test "the first release's save can keep the moon, light it, and discard it, with no other change" {
   set_time_limit(180s)
@@ -117,10 +115,4 @@ test "nothing is held up to an aim that another tab has changed" {
   expect tab.is_visible("The game had moved on, so that wasn't done. Here's how it stands now.")
   tab.click("Hold up to your design: Saffron")
   expect saved_game(tab).portfolio.designs.map(it => it.window) == [none, 5]
-}
-
-test "starting over with the box unticked clears the designs, the aim and the windows" {
-  tab = open_game(aiming(game_with_own_window(), "Sunburst", sunburst()))
-  click_all(tab, ["Gallery", "Start over", "Keep my designs", "Let them all go", "Gallery"])
-  expect own_windows(tab) == [] and aim_of(tab) is none and saved_game(tab) == Game()
 }

@@ -1,7 +1,7 @@
-// The "Start over?" question, and the designs that come along.
-import test_tabs { BrowserTab, css, open_tab, role, wait }
+// The "Start over?" question, what it clears, and the designs that come along.
+import json
+import test_tabs { BrowserTab, css, open_blank_tab, open_tab, role, wait }
 import ../paint/pixels { expect_portrait }
-import ../rules/campaign { play }
 import ../rules/game { Game }
 import ../rules/samples {
   aiming, game_with_designs, game_with_one_emblem, game_with_own_window, game_with_sunburst,
@@ -11,8 +11,8 @@ import ../rules/saves { first_release }
 import ../rules/sketch { sketch_of }
 import ../rules/wings { grow }
 import ../steps {
-  aim_of, at_board, click_all, keep_as, meals_on_board, open_game, open_on_phone, open_save,
-  refusals, saved_game, sketch_sunburst, tab_to, tap_twice, titles,
+  aim_of, at_board, click_all, keep_as, meals_on_board, on_table, open_game, open_save, own_windows,
+  refusals, saved_game, sketch_sunburst, tab_to, titles,
 }
 
 with test_tabs
@@ -31,6 +31,43 @@ fn question(tab: BrowserTab) -> List<Text> { tab.texts(css("dialog p, dialog li"
 
 fn sketch_the_moon(tab: BrowserTab) {
   click_all(tab, ["Light table", "Sketch this: Marigold", "Front pattern: moon"])
+}
+
+test "starting over asks first" {
+  tab = open_game(game_with_one_emblem())
+  ask(tab)
+  tab.click("Cancel")
+  expect tab.is_visible("Request 2 of 8")
+  tab.click("Start over")
+  tab.click("Let them all go")
+  expect tab.is_visible("Request 1 of 8") and on_table(tab) == ["Selene", "Marigold"]
+}
+
+test "starting over ends an offer to call back, which would name a damselfly of the old game" {
+  tab = open_game(game_with_one_emblem())
+  click_all(tab, ["Release Opal", "Gallery", "Start over"])
+  expect tab.is_visible("Call back")
+  tab.click("Let them all go")
+  expect not tab.is_visible("Call back")
+}
+
+test "starting over clears the board" {
+  tab = at_board(game_with_one_emblem())
+  sketch_sunburst(tab)
+  tab.click("Back pattern: tide")
+  start_over(tab)
+  tab.click("Drawing board")
+  expect tab.is_checked("Front pattern: moon") and tab.is_checked("Back pattern: rays")
+  expect meals_on_board(tab) == ["0 azure", "0 rose", "0 gold"]
+}
+
+test "starting over doesn't bring back an earlier release's game" {
+  tab = open_blank_tab()
+  tab.store(:local, "game", json.encode(game_with_one_emblem()))
+  tab.visit("/")
+  start_over(tab)
+  tab.reload()
+  expect tab.is_visible("Request 1 of 8")
 }
 
 test "two designs come along in order, to a new game with no aim and a cleared board" {
@@ -130,6 +167,12 @@ test "the box is ticked each time, and unticking it loses the designs only once 
   expect not tab.screen().contains("came along")
 }
 
+test "starting over with the box unticked clears the designs, the aim and the windows" {
+  tab = open_game(aiming(game_with_own_window(), "Sunburst", sunburst()))
+  click_all(tab, ["Gallery", "Start over", "Keep my designs", "Let them all go", "Gallery"])
+  expect own_windows(tab) == [] and aim_of(tab) is none and saved_game(tab) == Game()
+}
+
 test "24 designs all come along, and leave no room until one is discarded" {
   set_time_limit(180s)
   var game = Game()
@@ -226,22 +269,4 @@ test "the question fits a phone, with 23 of the longest titles to warn of" {
     box = tab.bounding_box(part)
     expect box.y >= 0.0 and box.y + box.height <= 740.0
   }
-}
-
-test "two slow taps on Start over leave ten windows lit, on a phone" {
-  set_time_limit(180s)
-  var game = Game()
-  _ = play(edit game, 10)
-  tab = open_on_phone(game, 390, 844)
-  for pause in [700ms, 3s] {
-    for (x, y) in [(6.0, 3.0), (40.0, 14.0), (74.0, 24.0)] {
-      tab.click("Gallery")
-      tap_twice(tab, "Start over", x, y, pause)
-      tab.reload()
-      expect saved_game(tab) == game
-    }
-  }
-
-  for control in ["Gallery", "Start over", "Let them all go"] { tab.tap(control) }
-  expect saved_game(tab) == Game()
 }
