@@ -3,8 +3,8 @@ import json
 import test_tabs { TabStorageArea, css, open_blank_tab, open_tab, role }
 import ./paint/pixels { expect_portrait }
 import ./rules/game { Game }
+import ./rules/sample_saves { first_release, forge, forge_text }
 import ./rules/samples { game_with_one_emblem }
-import ./rules/saves { first_release, forge, forge_text }
 import ./steps { on_table, open_save, saved_game }
 
 with test_tabs

@@ -7,8 +7,8 @@ import ../rules/game { Game }
 import ../rules/genes { Genome, both, gene, wing_genes }
 import ../rules/pattern { Pattern }
 import ../rules/pigment { Diet, Pigment }
+import ../rules/sample_saves { forge }
 import ../rules/samples { game_with_moon_nymph, game_with_one_emblem }
-import ../rules/saves { forge }
 import ../steps { open_game, saved_game }
 import ../rules/wings { grow }
 import ./pixels { expect_folded_specimen, expect_pads, expect_portrait, expect_spread_specimen }

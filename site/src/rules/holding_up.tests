@@ -6,8 +6,8 @@ import ./game { Game }
 import ./genes { Gene, Genome, WingGenes, gene }
 import ./pattern { Pattern }
 import ./pigment { Diet, Pigment }
+import ./sample_saves { game_with_gifts }
 import ./samples { aiming, game_with_pale_winner, the_moon }
-import ./saves { game_with_gifts }
 import ./sketch { Sketch, WingSketch, sketch_of }
 import ./stock { gives_lean, gives_pattern, gives_tint }
 import ./traits { Wing }

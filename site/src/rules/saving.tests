@@ -5,11 +5,11 @@ import ./commissions { commission }
 import ./designs { Portfolio }
 import ./game { Game }
 import ./pigment { Diet }
+import ./sample_saves { first_release, forge, is_refused }
 import ./samples {
   aiming, egg, game_with_moon_nymph, game_with_one_emblem, game_with_own_window, game_with_sunburst,
   sunburst, the_moon,
 }
-import ./saves { first_release, forge, is_refused }
 
 type SmallId = Int where 0 <= it < 9
 

@@ -4,10 +4,10 @@ import ./designs { Refusal }
 import ./game { Game }
 import ./pattern { Pattern }
 import ./pigment { Diet }
+import ./sample_saves { game_with_gifts }
 import ./samples {
   aiming, game_with_designs, game_with_own_window, sun_on_the_tide, sunburst, the_moon, upright,
 }
-import ./saves { game_with_gifts }
 import ./sketch { Sketch, WingSketch }
 import ./traits { Trait }
 

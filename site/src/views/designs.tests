@@ -2,8 +2,8 @@ import test_tabs { css, open_tab, role, wait }
 import ../paint/pixels { expect_folded_specimen, expect_portrait }
 import ../rules/campaign { play }
 import ../rules/game { Game }
+import ../rules/sample_saves { forge }
 import ../rules/samples { game_with_designs, game_with_sunburst, sunburst }
-import ../rules/saves { forge }
 import ../rules/wings { grow }
 import ../steps {
   at_board, click_all, keep_as, meals_on_board, miss, open_save, refusals, saved_game,

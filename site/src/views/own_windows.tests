@@ -6,8 +6,8 @@ import ../rules/collectors { regulars }
 import ../rules/game { Game }
 import ../rules/light { Light }
 import ../rules/picture { spots }
+import ../rules/sample_saves { first_release, forge }
 import ../rules/samples { aiming, game_with_own_window, game_with_pale_winner, sunburst, the_moon }
-import ../rules/saves { first_release, forge }
 import ../steps { aim_of, click_all, keep_as, miss, open_game, open_save, own_windows, saved_game }
 
 with test_tabs

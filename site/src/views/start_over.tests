@@ -3,11 +3,11 @@ import json
 import test_tabs { BrowserTab, css, open_blank_tab, open_tab, role, wait }
 import ../paint/pixels { expect_portrait }
 import ../rules/game { Game }
+import ../rules/sample_saves { first_release }
 import ../rules/samples {
   aiming, game_with_designs, game_with_one_emblem, game_with_own_window, game_with_sunburst,
   sun_on_the_tide, sunburst, the_moon, upright,
 }
-import ../rules/saves { first_release }
 import ../rules/sketch { sketch_of }
 import ../rules/wings { grow }
 import ../steps {

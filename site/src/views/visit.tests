@@ -8,11 +8,11 @@ import ../rules/game { Game }
 import ../rules/genes { gene }
 import ../rules/light { Light }
 import ../rules/picture { spots }
+import ../rules/sample_saves { forge, without_last_window }
 import ../rules/samples {
   feed_for_amber, game_with_moon_nymph, game_with_one_emblem, game_with_pale_winner, on_amber,
   well_fed,
 }
-import ../rules/saves { forge, without_last_window }
 import ../rules/shape { point }
 import ../steps { miss, on_table, open_game, open_save, saved_game }
 
