@@ -65,8 +65,9 @@ fn advice_on_lack(game: Game, nymphs: [Nymph], recipe: Genome) -> Text? {
   carrier = try game.book.first_where(
     fly => not fly.is_released and not lacked_by([fly.genome], recipe).any(it => lacked.has(it))
   )
+  genes = lacked.map(it => it.in_words()).join(" and ")
   (verb, pronoun) = if lacked.size == 1 { ("is", "it") } else { ("are", "them") }
-  "The recipe needs {lacked.join(" and ")}, which {verb} lacking in this clutch. "
+  "The recipe needs {genes}, which {verb} lacking in this clutch. "
     + "Breed from {carrier.name}, who has {pronoun}."
 }
 

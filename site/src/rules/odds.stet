@@ -1,7 +1,7 @@
 // What a pair's nymphs are likely to be.
 import ./breeding { Luck, Toss, WingLuck, cross }
 import ./genes { Genome }
-import ./traits { Trait, lacked_by, traits }
+import ./traits { GeneCopy, Trait, lacked_by, traits }
 
 pub data Outcome { key shown: Text, percent: Int }
 
@@ -41,10 +41,10 @@ pub fn forecast(mother: Genome, father: Genome, recipe: Genome) -> Text {
   "Each nymph has a {perfect / shared} in {(possible_eggs / shared).with_commas()} chance of all six traits."
 }
 
-fn why_not(lacked: [Text]) -> Text {
+fn why_not(lacked: [GeneCopy]) -> Text {
   if lacked.is_empty() {
     return "They carry all that's needed, but it will take more than one generation."
   }
 
-  "Neither has a copy of {lacked.join(", or ")}."
+  "Neither has a copy of {lacked.map(it => it.in_words()).join(", or ")}."
 }

@@ -1,5 +1,7 @@
 // The six traits that genes give a damselfly, in words, and how they compare with a recipe.
 import ./genes { Gene, Genome, Lean, WingGenes }
+import ./pattern { Pattern }
+import ./pigment { Pigment }
 
 pub table Wing | label: Str {
   front        | "Front"
@@ -63,17 +65,31 @@ pub fn count_traits(genome: Genome, recipe: Genome, fit: Fit) -> Size {
   traits.count(it => it.fit(genome, recipe) == fit)
 }
 
-// The copies that a recipe needs, and that none of these genomes has, as in "rose in back".
-pub fn lacked_by(genomes: [Genome], recipe: Genome) -> List<Text> {
-  var lacked = List<Text>()
+pub type Allele = pattern(Pattern) | tint(Pigment) | lean(Lean)
+
+// One copy of one of the six genes.
+pub data GeneCopy { wing: Wing, allele: Allele }
+
+// As in "rose in back".
+pub fn GeneCopy.in_words(self) -> Text {
+  match @allele {
+    :pattern(pattern) => "{pattern.name} in {@wing.name}"
+    :tint(pigment) => "{pigment.name} in {@wing.name}"
+    :lean(lean) => "{lean.name} lean in {@wing.name}"
+  }
+}
+
+// The copies that a recipe needs, and that none of these genomes has.
+pub fn lacked_by(genomes: [Genome], recipe: Genome) -> List<GeneCopy> {
+  var lacked = List<GeneCopy>()
   for wing in Wing.all {
     (held, wanted) = (genomes.map(it => genes_for(it, wing)), genes_for(recipe, wing))
     (patterns, tints) = (held.map(it => it.pattern), held.map(it => it.tint))
     leans = held.map(it => it.lean)
-    lacked += absent(patterns, wanted.pattern).map(it => "{it.name} in {wing.name}")
-    lacked += absent(tints, wanted.tint).map(it => "{it.name} in {wing.name}")
+    lacked += absent(patterns, wanted.pattern).map(it => GeneCopy { wing, allele: :pattern(it) })
+    lacked += absent(tints, wanted.tint).map(it => GeneCopy { wing, allele: :tint(it) })
     if wanted.lean_steps() == 0 and can_cancel(leans) { continue }
-    lacked += absent(leans, wanted.lean).map(it => "{it.name} lean in {wing.name}")
+    lacked += absent(leans, wanted.lean).map(it => GeneCopy { wing, allele: :lean(it) })
   }
 
   lacked

@@ -1,6 +1,4 @@
 import ./genes { Lean, gene }
-import ./pattern { Pattern }
-import ./pigment { Pigment }
 import ./samples { on_amber }
 
 // All the genes that a pair of wings can have, if its patterns are among these.
