@@ -6,50 +6,57 @@ import ./game { Game, Nymph }
 import ./genes { Genome }
 import ./judge { judge }
 import ./picture { fold }
-import ./pigment { Diet, Pigment }
-import ./traits { count_traits, lacked_by, traits }
+import ./pigment { Diet }
+import ./rations { meals_needed }
+import ./traits { lacked_by }
 
 // The next thing to do. There's none after the first emblem, or for a player who shuts the recipe.
+// The first answer that applies is given, so those that are nearest to winning come first.
 pub fn next_step(game: Game) -> Text? {
   if not game.gallery.is_empty() or not game.is_recipe_open { return none }
   emblem = commission(0).emblem
+  (recipe, meals) = (emblem.genome, emblem.diet)
 
   // Odile takes none that lacks a trait.
-  hopefuls = game.book.filter(fly => not fly.is_released and has_all(fly.genome, emblem.genome))
-  if newest_winner(hopefuls, emblem) is some(winner) {
+  lookalikes = game.book.filter(fly => not fly.is_released and fly.genome.looks_like(recipe))
+  if newest_winner(lookalikes, emblem) is some(winner) {
     return "{winner.name} has all six traits, and the right colors. Show the collector."
   }
 
   clutch = game.pond
     else return "Four glass wings fold into one picture. To breed the one that Odile wants, start by pairing Selene and Marigold."
 
-  ready = hopefuls.last_where(fly => fly.diet != Diet {})
-  best = clutch.nymphs.find_where(
-    it => is_promising(it, emblem.genome) and can_become(it.diet, emblem.diet)
-  )
-  if ready is some(fly) and best is none {
-    "{fly.name} has all six traits. Show the collector, or if it's too pale, breed another."
-  } else if best is some(place) {
-    "Nymph {place + 1} has all six traits! Feed it {emblem.diet.in_words()} before it emerges."
-  } else if clutch.nymphs.find_where(it => is_promising(it, emblem.genome)) is some(place) {
-    "Nymph {place + 1} has all six traits, but not the recipe's meals. Let it emerge, and breed from it."
-  } else if advice_on_lack(game, clutch.nymphs, emblem.genome) is some(advice) {
-    advice
-  } else if clutch.nymphs.count(it => it.adult is not none) < 2 {
-    "No nymph here has all six traits, but hidden copies can show in their young. Let the best two emerge."
-  } else {
-    "Now pair two that carry what the recipe needs, at the light table."
+  nymphs = clutch.nymphs
+  if nymphs.find_where(it => is_promising(it, recipe) and meals_needed(it, meals) is not none)
+      is some(place) {
+    return "Nymph {place + 1} has all six traits! Feed it {meals.in_words()} before it emerges."
   }
+
+  // There's no winner, so Odile will refuse this one, but she'll say which pigments are off.
+  if lookalikes.last_where(fly => fly.diet != Diet {}) is some(misfed) {
+    return "{misfed.name} has all six traits. Show the collector, or if it's too pale, breed another."
+  }
+
+  if nymphs.find_where(it => is_promising(it, recipe)) is some(place) {
+    return "Nymph {place + 1} has all six traits, but not the recipe's meals. Let it emerge, and breed from it."
+  }
+
+  if advice_on_lack(game, nymphs, recipe) is some(advice) { return advice }
+  if nymphs.count(it => it.adult is not none) < 2 {
+    return "No nymph here has all six traits, but hidden copies can show in their young. Let the best two emerge."
+  }
+
+  "Now pair two that carry what the recipe needs, at the light table."
 }
 
 // Folding is slow, and these differ only in their meals, so each diet is judged just once.
-fn newest_winner(hopefuls: [Damselfly], emblem: Emblem) -> Damselfly? {
+fn newest_winner(lookalikes: [Damselfly], emblem: Emblem) -> Damselfly? {
   claim if result is some(winner) { emblem.is_met_by(winner) }
 
-  if hopefuls.is_empty() { return none }
+  if lookalikes.is_empty() { return none }
   wanted = emblem.picture()
   var refused = Set<Diet>()
-  for _, fly in reverse hopefuls {
+  for _, fly in reverse lookalikes {
     if refused.has(fly.diet) { continue }
     if judge(fold(fly.wings()), wanted).is_accepted() { return fly }
     refused.add(fly.diet)
@@ -71,15 +78,7 @@ fn advice_on_lack(game: Game, nymphs: [Nymph], recipe: Genome) -> Text? {
     + "Breed from {carrier.name}, who has {pronoun}."
 }
 
+// Whether it's still swimming, and has all six traits.
 fn is_promising(nymph: Nymph, recipe: Genome) -> Bool {
-  nymph.adult is none and has_all(nymph.genome, recipe)
-}
-
-// A meal can't be taken back.
-fn can_become(eaten: Diet, recipe: Diet) -> Bool {
-  Pigment.all.all(it => eaten.meals(it) <= recipe.meals(it))
-}
-
-fn has_all(genome: Genome, recipe: Genome) -> Bool {
-  count_traits(genome, recipe, :shown) == traits.size
+  nymph.adult is none and nymph.genome.looks_like(recipe)
 }

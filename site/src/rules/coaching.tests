@@ -1,6 +1,9 @@
+import json
 import ./breeding { Luck }
 import ./damselfly { Damselfly }
 import ./genes { Gene, both }
+import ./pigment { Pigment }
+import ./sample_saves { forge }
 import ./samples { egg, feed_for_amber, game_with_moon_nymph, on_amber, picture_of, well_fed }
 
 fn advises(game: Game, words: Str) -> Bool {
@@ -65,6 +68,14 @@ test "a nymph that can still have the recipe's meals comes before a misfed adult
   expect feed_up_to(edit game, 1, Diet { azure: 3 })
   expect advice_in(game)
     == "Saffron has all six traits. Show the collector, or if it's too pale, breed another."
+}
+
+// The first release could save a meal of a pigment that the nymph has no gene for.
+test "a nymph whose wasted meal leaves no room for the recipe's isn't told to eat them" {
+  var game = game_with_moon_nymph()
+  expect game.feed(0, :gold)
+  saved = forge(game, json.encode(Diet { gold: 1 }), json.encode(Diet { rose: 1 }))
+  expect advises(game, "Feed it") and advises(json.decode<Game>(saved), "not the recipe's meals")
 }
 
 test "a clutch that lacks two genes is told of both" {
@@ -201,6 +212,6 @@ test "Odile refuses every other look that the founders can breed, on any meals" 
   var genome = on_amber(if is_orb { :orb } else { :moon })
   if has_rays { genome.back.pattern = both(:rays) }
   (genome.front.tint, genome.back.tint) = tints
-  if has_all(genome, on_amber(:moon)) { return }
+  if genome.looks_like(on_amber(:moon)) { return }
   expect not judge(picture_of(genome, diet: diet), commission(0).emblem.picture()).is_accepted()
 }
