@@ -29,18 +29,6 @@ p { margin: 0 }
 /* A design's title may be one long word. */
 dialog { overflow-wrap: anywhere }
 
-/* A question is centered, and its last button accepts it. That keeps to the half of the window that
-   wasn't pressed, so a second press on the same spot can't land on it. */
-dialog :is(footer, .confirm-buttons) { flex-wrap: nowrap }
-.pressed-on-right dialog :is(footer, .confirm-buttons) { flex-direction: row-reverse; justify-content: space-between }
-
-dialog :is(footer, .confirm-buttons) > :last-child {
-  max-width: calc(50% - 1rem);
-  height: auto;
-  padding-inline: min(0.75rem, 2vw);
-  white-space: normal;
-}
-
 /* The frame: a masthead, one room at a time, and the collector and any aim, always in sight. */
 .studio {
   display: grid;

@@ -14,6 +14,7 @@ import ./views/field_guide { FieldGuide }
 import ./views/gallery { Gallery }
 import ./views/light_table { LightTable }
 import ./views/pond { Pond }
+import ./views/two_taps { TwoTapGuard }
 import ./views/visit { Visit }
 
 // Every clutch hatches from eggs whose coins were tossed for it.
@@ -24,19 +25,7 @@ claim before Game.pair(_, eggs) {
 view Page() {
   var is_guide_open = false
 
-  // A question's accepting button goes in the half of the window that wasn't pressed to open it.
-  var was_pressed_on_right = false
-
-  fn note_press(x: F64) {
-    is_asking = not Window.find("dialog", "").is_empty()
-    if not is_asking { @was_pressed_on_right = 2.0 * x > F64(Window.size().0) }
-  }
-
-  <div
-    class="studio"
-    class.pressed-on-right={@was_pressed_on_right}
-    on.pointerdown={note_press(event.client_x)}
-  >
+  <TwoTapGuard class="studio">
     <header class="masthead">
       <h1>"Stained Glass Damselflies"</h1>
       <tabs.Tabs
@@ -78,5 +67,5 @@ view Page() {
     <dialog.ConfirmDialog/>
     <toasts.ToastList/>
     <tooltips.Tooltips/>
-  </div>
+  </TwoTapGuard>
 }

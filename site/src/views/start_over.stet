@@ -2,6 +2,7 @@
 import widgets/dialog
 import ../rules/game { Game }
 import ../studio
+import ./two_taps { Answers }
 
 pub view StartOver(seen: Game, on.close) {
   var keeps_designs = not seen.portfolio.designs.is_empty()
@@ -37,10 +38,7 @@ pub view StartOver(seen: Game, on.close) {
         </div>
       }
     </div>
-    <footer>
-      <button autofocus on.click={on.close()}>"Cancel"</button>
-      <button class="danger" on.click={accept()}>"Let them all go"</button>
-    </footer>
+    <Answers accept="Let them all go" on.accept={accept()} on.cancel={on.close()}/>
   </dialog.AlertDialog>
 }
 

@@ -1,9 +1,9 @@
 // A second tap on one spot never accepts the question that the first tap opened.
 import test_tabs { BrowserTab, css, wait }
-import ./rules/campaign { play }
-import ./rules/game { Game }
-import ./rules/samples { game_with_moon_nymph, sunburst, the_moon }
-import ./steps { at_board, click_all, open_on_phone, saved_game }
+import ../rules/campaign { play }
+import ../rules/game { Game }
+import ../rules/samples { game_with_moon_nymph, sunburst, the_moon }
+import ../steps { at_board, click_all, open_on_phone, saved_game }
 
 with test_tabs
 
