@@ -1,7 +1,7 @@
 // The question before starting over, which says what will be lost.
-import widgets/dialog
 import ../rules/game { Game }
 import ../studio
+import ./tall_dialog { TallDialog }
 import ./two_taps { Answers }
 
 pub view StartOver(seen: Game, on.close) {
@@ -12,10 +12,7 @@ pub view StartOver(seen: Game, on.close) {
     on.close()
   }
 
-  // The focus starts at Cancel, which a short screen would scroll down to, past the warnings.
-  task start_at_top { Window.scroll("start-over", 0, 0) }
-
-  <dialog.AlertDialog
+  <TallDialog
     id="start-over"
     class="start-over"
     aria-label="Start over?"
@@ -39,7 +36,7 @@ pub view StartOver(seen: Game, on.close) {
       }
     </div>
     <Answers accept="Let them all go" on.accept={accept()} on.cancel={on.close()}/>
-  </dialog.AlertDialog>
+  </TallDialog>
 }
 
 view KeptDesigns(seen: Game) {

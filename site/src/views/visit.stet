@@ -1,6 +1,5 @@
 // A collector looks at a damselfly, and either points out where it misses or is delighted. One
 // that's held up to a design gets the same verdict.
-import widgets/dialog
 import ../rules/collectors { Commission, Emblem, regulars }
 import ../rules/commissions { commission }
 import ../rules/critique { Critique, critique }
@@ -8,6 +7,7 @@ import ../rules/damselfly { Damselfly, Id }
 import ../rules/wording { words_of }
 import ../studio { Showing }
 import ./portrait { Portrait }
+import ./tall_dialog { TallDialog }
 
 pub view ShowButton(id: Id, fly: Damselfly, ...button) {
   <button aria-label="Show {fly.name} to the collector" on.click={studio.show(id)} ...>
@@ -34,10 +34,7 @@ pub view Visit(showing: Showing) {
 
   live opinion = critique(showing.fly, @emblem)
 
-  // The focus starts at the last button, which a short screen would scroll down to.
-  task start_at_top { Window.scroll("visit", 0, 0) }
-
-  <dialog.AlertDialog
+  <TallDialog
     id="visit"
     class="visit"
     aria-label={
@@ -52,7 +49,7 @@ pub view Visit(showing: Showing) {
     } else {
       <Lighting fly={showing.fly} title={@heading}/>
     }
-  </dialog.AlertDialog>
+  </TallDialog>
 }
 
 view Refusal(fly: Damselfly, emblem: Emblem, heading: Str, opinion: Critique) {
