@@ -1,9 +1,10 @@
 // A collector looks at a damselfly, and either points out where it misses or is delighted. One
 // that's held up to a design gets the same verdict.
-import ../rules/collectors { Commission, Emblem, regulars }
+import ../rules/collectors { Emblem, regulars }
 import ../rules/commissions { commission }
 import ../rules/critique { Critique, critique }
 import ../rules/damselfly { Damselfly, Id }
+import ../rules/designs { Design }
 import ../rules/wording { words_of }
 import ../studio { Showing }
 import ./portrait { Portrait }
@@ -22,37 +23,56 @@ pub view HoldUpButton(id: Id, fly: Damselfly, ...button) {
 }
 
 pub view Visit(showing: Showing) {
-  live emblem = match showing.occasion {
-    :collector(number) => commission(number).emblem
-    :design(design) => design.emblem()
+  match showing.occasion {
+    :collector(number) => <ForCollector fly={showing.fly} number={number}/>
+    :design(design) => <ForDesign fly={showing.fly} design={design}/>
   }
+}
 
-  live heading = match showing.occasion {
-    :collector(number) => commission(number).collector
-    :design(design) => design.title
-  }
+view ForCollector(fly: Damselfly, number: Size) {
+  live request = commission(number)
 
-  live opinion = critique(showing.fly, @emblem)
-
-  <TallDialog
-    id="visit"
-    class="visit"
-    aria-label={
-      if showing.occasion is :design(_) { "The verdict" } else { "The collector's verdict" }
-    }
-    on.close={studio.end_showing()}
+  <Judgment
+    name="The collector's verdict"
+    fly={fly}
+    emblem={@request.emblem}
+    heading={@request.collector}
   >
-    if not @opinion.verdict.is_accepted() {
-      <Refusal fly={showing.fly} emblem={@emblem} heading={@heading} opinion={@opinion}/>
-    } else if showing.occasion is :collector(number) {
-      <Delight fly={showing.fly} request={commission(number)} number={number}/>
+    <Triumph fly={fly} closing="Meet the next collector">
+      <p class="eyebrow">{@request.collector}</p>
+      <h2>"“{@request.thanks}”"</h2>
+      <p>"{fly.name} stays with you, and a portrait goes up in your gallery."</p>
+      <WhoComesNext number={number + 1}/>
+    </Triumph>
+  </Judgment>
+}
+
+view ForDesign(fly: Damselfly, design: Design) {
+  <Judgment name="The verdict" fly={fly} emblem={design.emblem()} heading={design.title}>
+    <Triumph fly={fly} closing="Carry on">
+      <p class="eyebrow">"Your design is lit"</p>
+      <h2>{design.title}</h2>
+      <p>
+        "{fly.name} stays with you, and a portrait goes up among your own windows in the gallery."
+      </p>
+    </Triumph>
+  </Judgment>
+}
+
+// The dialog, which shows its children if the damselfly is accepted.
+view Judgment(name: Str, fly: Damselfly, emblem: Emblem, heading: Str, children: view()) {
+  live opinion = critique(fly, emblem)
+
+  <TallDialog id="visit" class="visit" aria-label={name} on.close={studio.end_showing()}>
+    if @opinion.verdict.is_accepted() {
+      children()
     } else {
-      <Lighting fly={showing.fly} title={@heading}/>
+      <Objections fly={fly} emblem={emblem} heading={heading} opinion={@opinion}/>
     }
   </TallDialog>
 }
 
-view Refusal(fly: Damselfly, emblem: Emblem, heading: Str, opinion: Critique) {
+view Objections(fly: Damselfly, emblem: Emblem, heading: Str, opinion: Critique) {
   var shows_marks = true
 
   <div class="verdict">
@@ -101,52 +121,31 @@ table reaction(likeness: Int) -> Str {
   else    => "“Oh, that's close.”"
 }
 
-view Delight(fly: Damselfly, request: Commission, number: Size) {
-  live next = commission(number + 1)
-
+// The damselfly's picture in the sunlight, beside some words and the button that ends the visit.
+view Triumph(fly: Damselfly, closing: Str, children: view()) {
   <div class="verdict">
     <div class="niche triumph">
       <Portrait genome={fly.genome} diet={fly.diet} label="What's shown" height={800}/>
     </div>
     <div class="words">
-      <p class="eyebrow">{request.collector}</p>
-      <h2>"“{request.thanks}”"</h2>
-      <p>"{fly.name} stays with you, and a portrait goes up in your gallery."</p>
-      if number + 1 == regulars.size {
-        <p>
-          "That's every collector in town. From now on, travelers will come with emblems of their own."
-        </p>
-      }
-      if @next.gift is some(gift) {
-        <div class="gift panel">
-          <Portrait
-            genome={gift.genome}
-            diet={gift.diet}
-            label="{gift.name}'s picture"
-            height={200}
-          />
-          <p>"The next collector has brought you a wild damselfly, {gift.name}."</p>
-        </div>
-      }
-      <button class="primary" autofocus on.click={studio.end_showing()}>
-        "Meet the next collector"
-      </button>
+      children()
+      <button class="primary" autofocus on.click={studio.end_showing()}>{closing}</button>
     </div>
   </div>
 }
 
-view Lighting(fly: Damselfly, title: Str) {
-  <div class="verdict">
-    <div class="niche triumph">
-      <Portrait genome={fly.genome} diet={fly.diet} label="What's shown" height={800}/>
+view WhoComesNext(number: Size) {
+  live next = commission(number)
+
+  if number == regulars.size {
+    <p>
+      "That's every collector in town. From now on, travelers will come with emblems of their own."
+    </p>
+  }
+  if @next.gift is some(gift) {
+    <div class="gift panel">
+      <Portrait genome={gift.genome} diet={gift.diet} label="{gift.name}'s picture" height={200}/>
+      <p>"The next collector has brought you a wild damselfly, {gift.name}."</p>
     </div>
-    <div class="words">
-      <p class="eyebrow">"Your design is lit"</p>
-      <h2>{title}</h2>
-      <p>
-        "{fly.name} stays with you, and a portrait goes up among your own windows in the gallery."
-      </p>
-      <button class="primary" autofocus on.click={studio.end_showing()}>"Carry on"</button>
-    </div>
-  </div>
+  }
 }
