@@ -4,8 +4,9 @@ import widgets/dialog
 import widgets/tabs
 import widgets/toasts
 import widgets/tooltips
+import ./rules/clutch { lay_eggs }
 import ./rules/coaching { next_step }
-import ./rules/game { Game, lay_eggs }
+import ./rules/game { Game }
 import ./studio { Room }
 import ./views/aim { Aim }
 import ./views/board { Board }

@@ -2,10 +2,11 @@
 import storage
 import widgets/dialog
 import widgets/toasts
+import ./rules/clutch { lay_eggs }
 import ./rules/commissions { commission }
 import ./rules/damselfly { Damselfly, Id }
 import ./rules/designs { Design }
-import ./rules/game { Game, lay_eggs }
+import ./rules/game { Game }
 import ./rules/genes { Genome }
 import ./rules/pigment { Diet, Pigment }
 import ./rules/sketch { Sketch, sketch_of }

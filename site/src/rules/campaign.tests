@@ -1,9 +1,10 @@
 // A simple player, who checks that the game can be won, and that it takes neither one step nor
 // ages.
 import json
+import ./clutch { clutch_size, lay_eggs }
 import ./collectors { Emblem, regulars }
 import ./commissions { commission }
-import ./game { Game, clutch_size, lay_eggs }
+import ./game { Game }
 import ./genes { Genome }
 import ./pigment { Pigment }
 import ./traits { count_traits, lacked_by }

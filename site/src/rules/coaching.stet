@@ -1,8 +1,9 @@
 // Advice that leads a newcomer through the first emblem.
+import ./clutch { Nymph }
 import ./collectors { Emblem }
 import ./commissions { commission }
 import ./damselfly { Damselfly }
-import ./game { Game, Nymph }
+import ./game { Game }
 import ./genes { Genome }
 import ./judge { judge }
 import ./picture { fold }

@@ -3,11 +3,11 @@ must only panic explicitly
 
 import json { Json }
 import unicode
-import ./breeding { Luck, cross, is_child_of, toss_coins }
+import ./breeding { Luck, cross }
+import ./clutch { Clutch, Nymph, grew_from, wastes_no_meal }
 import ./commissions { commission }
 import ./damselfly { Damselfly, Id, Parents }
 import ./designs { Design, Portfolio, Refusal }
-import ./genes { Genome }
 import ./judge { judge }
 import ./light_table { Table }
 import ./names { name_for }
@@ -15,29 +15,9 @@ import ./picture { fold }
 import ./pigment { Diet, Pigment }
 import ./sketch { Sketch }
 import ./stock { can_breed, newcomers_take_nothing_away, unstocked }
-import ./traits { Trait }
+import ./stud_book { are_in, descends, follows_parents, is_at_home, keeps_wings }
 import ./wild { founders }
 import ./wings { grow }
-
-pub const clutch_size = 8
-
-pub fn lay_eggs() -> List<Luck> {
-  claim result.size == 8 and toss_coins.calls.size == 8
-  claim every i, call in toss_coins.calls { call.result == result[i] }
-
-  List.filled_by(clutch_size, _ => toss_coins())
-}
-
-// Once a nymph has emerged, `adult` says which damselfly it became.
-pub data Nymph is Json { genome: Genome, diet: Diet = Diet {}, adult: Id? = none }
-
-pub fn Nymph.can_eat(self, meal: Pigment) -> Bool {
-  claim result == (@diet.azure + @diet.rose + @diet.gold < 5 and @genome.makes(meal))
-
-  not @diet.is_full() and @genome.makes(meal)
-}
-
-pub data Clutch is Json { parents: Parents, nymphs: List<Nymph> }
 
 pub type Game {
   // Every damselfly that the player has had, including those that were released.
@@ -120,46 +100,6 @@ pub type Game {
   }
 
 pub Game is Json
-
-fn are_in(parents: Parents, book: [Damselfly]) -> Bool {
-  parents.mother < book.size and parents.father < book.size and parents.mother != parents.father
-}
-
-fn descends(child: Genome, parents: Parents, book: [Damselfly]) -> Bool {
-  are_in(parents, book)
-    and is_child_of(child, book[parents.mother].genome, book[parents.father].genome)
-}
-
-spec fn follows_parents(fly: Damselfly, id: Id, book: [Damselfly]) -> Bool {
-  parents = fly.parents else return fly.generation == 0
-  parents.mother < id < book.size
-    and parents.father < id
-    and fly.generation == max(book[parents.mother].generation, book[parents.father].generation) + 1
-}
-
-spec fn grew_from(fly: Damselfly, nymph: Nymph, parents: Parents) -> Bool {
-  fly.genome == nymph.genome and fly.diet == nymph.diet and fly.parents == parents
-}
-
-fn is_at_home(id: Id, book: [Damselfly]) -> Bool { id < book.size and not book[id].is_released }
-
-// An adult never leaves the book, and nothing about it changes but whether it's released.
-spec fn keeps_wings(before: [Damselfly], after: [Damselfly]) -> Bool {
-  before.size <= after.size
-    and (every id, fly in before {
-      after[id] == Damselfly { ..fly, is_released: after[id].is_released }
-    })
-}
-
-// No nymph has eaten a pigment that it has no gene for.
-spec fn wastes_no_meal(pond: Clutch?) -> Bool {
-  clutch = pond else return true
-  every nymph in clutch.nymphs {
-    every pigment: Pigment {
-      nymph.diet.meals(pigment) == 0 or nymph.genome.makes(pigment)
-    }
-  }
-}
 
 pub fn Game.new() -> Game {
   claim result.book == founders and result.pond is none and result.gallery.is_empty()
@@ -421,30 +361,5 @@ pub fn Game.started_over(self, keeps_designs: Bool) -> Game {
     Game { ..Game(), portfolio: @portfolio.carried_to(founders) }
   } else {
     Game()
-  }
-}
-
-// A design that a new game can't have, and the first of its traits that the founders can't give.
-pub data Stranded { key design: Design, lacked: Trait }
-
-pub fn Game.stranded_designs(self) -> List<Stranded> {
-  @portfolio.designs.filter_map(design => Stranded {
-    design,
-    lacked: try unstocked(founders, design.sketch),
-  })
-}
-
-// A player who keeps their designs loses none without warning, and is warned of no other.
-pub proof fn a_design_comes_along_or_is_stranded(game: Game, design: Design) {
-  require game.portfolio.designs.has(design)
-  claim game.started_over(true).portfolio.designs.has(Design { ..design, window: none })
-    != game.stranded_designs().any(it => it.design == design)
-}
-
-pub proof fn a_design_comes_along_unchanged(game: Game, keeps_designs: Bool) {
-  claim every design in game.started_over(keeps_designs).portfolio.designs {
-    any before in game.portfolio.designs {
-      design.title == before.title and design.emblem().picture() == before.emblem().picture()
-    }
   }
 }

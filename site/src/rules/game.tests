@@ -1,3 +1,4 @@
+import ./clutch { lay_eggs }
 import ./samples { egg, feed_for_amber, game_with_moon_nymph }
 
 test "the first emblem can be bred in two generations, and then the next collector brings a gift" {

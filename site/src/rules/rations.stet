@@ -1,7 +1,7 @@
 // What a nymph has yet to eat, to have had a design's meals.
 must only panic explicitly
 
-import ./game { Nymph }
+import ./clutch { Nymph }
 import ./pigment { Diet, Meals, Pigment }
 
 // This is none if the nymph can't have those meals.

@@ -1,7 +1,6 @@
 // Which designs come along to a new game.
 import json
 import ./designs { Refusal }
-import ./game { Game }
 import ./pattern { Pattern }
 import ./pigment { Diet }
 import ./sample_saves { game_with_gifts }
@@ -9,14 +8,13 @@ import ./samples {
   aiming, game_with_designs, game_with_own_window, sun_on_the_tide, sunburst, the_moon, upright,
 }
 import ./sketch { Sketch, WingSketch }
-import ./traits { Trait }
 
 test "starting over gives just the game in which the same designs have been kept anew" {
   game = aiming(game_with_own_window(), "Sunburst", sunburst())
   var anew = Game()
   anew.keep("My moon", the_moon())
   anew.keep("Sunburst", sunburst())
-  expect game.started_over(true) == anew and game.stranded_designs() == []
+  expect game.started_over(true) == anew and stranded_designs(game) == []
   expect game.started_over(false) == Game()
 }
 
@@ -33,7 +31,7 @@ test "a design that needs a gift stays behind, and those around it come along" {
   var game = aiming(game_with_own_window(), "Tide", sun_on_the_tide())
   game.keep("Sunburst", sunburst())
   expect game.started_over(true).portfolio.designs.map(it => it.title) == ["My moon", "Sunburst"]
-  expect game.stranded_designs().map(it => (it.design.title, it.lacked))
+  expect stranded_designs(game).map(it => (it.design.title, it.lacked))
     == [("Tide", Trait { wing: :back, aspect: :pattern })]
 }
 
@@ -54,6 +52,6 @@ test "with every gift, just the upright orbs and moons on rays or a wash come al
 
   after = game.started_over(true)
   expect after.portfolio.designs.map(it => it.title) == expected
-  expect game.stranded_designs().size == 5 - expected.size
+  expect stranded_designs(game).size == 5 - expected.size
   expect json.try_decode<Game>(json.encode(after)) == after
 }

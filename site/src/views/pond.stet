@@ -1,8 +1,8 @@
 // The pond, where the nymphs of the latest clutch are fed until they emerge.
 import icons { Icon }
+import ../rules/clutch { Clutch, Nymph }
 import ../rules/color_names { name_of }
 import ../rules/damselfly { Id }
-import ../rules/game { Clutch, Nymph }
 import ../rules/light { Light }
 import ../rules/pigment { Pigment, appetite }
 import ../rules/rations { needs_in_words }

@@ -1,5 +1,6 @@
 // The question before starting over, which says what will be lost.
 import ../rules/game { Game }
+import ../rules/starting_over { stranded_designs }
 import ../studio
 import ./tall_dialog { TallDialog }
 import ./two_taps { Answers }
@@ -41,7 +42,7 @@ pub view StartOver(seen: Game, on.close) {
 
 view KeptDesigns(seen: Game) {
   live coming = seen.started_over(true).portfolio.designs.size
-  live stranded = seen.stranded_designs()
+  live stranded = stranded_designs(seen)
 
   if @coming > 0 {
     <p>"{@coming.with_noun("design", "designs")} will come along, unlit."</p>

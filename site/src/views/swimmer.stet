@@ -2,7 +2,7 @@
 import browser
 import ../paint/body { livery_of }
 import ../paint/pond { Morsel, paint_pond }
-import ../rules/game { Nymph }
+import ../rules/clutch { Nymph }
 import ../rules/pigment { Pigment }
 import ../rules/wings { grow }
 
