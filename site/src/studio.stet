@@ -128,7 +128,7 @@ pub fn emerge() {
 pub fn show(id: Id) {
   (shown, is_accepted) = @saved.change(it => {
     // Another tab may have moved on, so the verdict is drawn from the game that's being changed.
-    before = showing_in(it, id)
+    before = it.at_home(id).map(fly => Showing { fly, occasion: :collector(it.gallery.size) })
     (before, it.show(id))
   })
 
@@ -136,15 +136,9 @@ pub fn show(id: Id) {
   if is_accepted { @room = :light_table }
 }
 
-fn showing_in(newest: Game, id: Id) -> Showing? {
-  fly = try newest.book.get(id)
-  if fly.is_released { none } else { Showing { fly, occasion: :collector(newest.gallery.size) } }
-}
-
 pub fn hold_up(id: Id) {
   seen = @game
-  (design, fly) = (@aim else return, seen.book.get(id) else return)
-  if fly.is_released { return }
+  (design, fly) = (@aim else return, seen.at_home(id) else return)
   if play_on(seen, it => _ = it.hold_up(id)) {
     @showing = Showing { fly, occasion: :design(design) }
   }

@@ -5,8 +5,6 @@ import ./commissions { commission }
 import ./damselfly { Damselfly }
 import ./game { Game }
 import ./genes { Genome }
-import ./judge { judge }
-import ./picture { fold }
 import ./pigment { Diet }
 import ./rations { meals_needed }
 import ./traits { lacked_by }
@@ -59,7 +57,7 @@ fn newest_winner(lookalikes: [Damselfly], emblem: Emblem) -> Damselfly? {
   var refused = Set<Diet>()
   for _, fly in reverse lookalikes {
     if refused.has(fly.diet) { continue }
-    if judge(fold(fly.wings()), wanted).is_accepted() { return fly }
+    if fly.passes_for(wanted) { return fly }
     refused.add(fly.diet)
   }
 

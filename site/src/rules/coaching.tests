@@ -2,6 +2,7 @@ import json
 import ./breeding { Luck }
 import ./damselfly { Damselfly }
 import ./genes { Gene, both }
+import ./judge { judge }
 import ./pigment { Pigment }
 import ./sample_saves { forge }
 import ./samples { egg, feed_for_amber, game_with_moon_nymph, on_amber, picture_of, well_fed }

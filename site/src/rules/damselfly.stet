@@ -1,6 +1,8 @@
 // An adult damselfly.
 import json { Json }
 import ./genes { Genome }
+import ./judge { judge }
+import ./picture { Picture, fold }
 import ./pigment { Diet }
 import ./wings { Wings, grow }
 
@@ -22,6 +24,12 @@ pub data Damselfly is Json {
 pub fn Damselfly.is_wild(self) -> Bool { @parents is none }
 
 pub fn Damselfly.wings(self) -> Wings { grow(@genome, @diet) }
+
+// Whether a collector who wants this picture would accept it. Folding is slow, so a caller with
+// many to judge makes the picture once.
+pub fn Damselfly.passes_for(self, wanted: Picture) -> Bool {
+  judge(fold(@wings()), wanted).is_accepted()
+}
 
 pub fn Damselfly.rank(self) -> Text {
   if @is_wild() { "Wild" } else { "Generation {@generation}" }

@@ -108,6 +108,11 @@ pub fn Game.new() -> Game {
   Game { book: founders, light_table: Table { left: 0, right: 1, older: :left } }
 }
 
+// The damselfly with this number, unless there's none or it has been released.
+pub fn Game.at_home(self, id: Id) -> Damselfly? {
+  if is_at_home(id, @book) { @book[id] } else { none }
+}
+
 pub fn Game.choose(edit self, id: Id) {
   claim if id < @book.size and not @book[id].is_released {
     @light_table.left == id or @light_table.right == id
@@ -249,9 +254,8 @@ pub fn Game.show(edit self, id: Id) -> Bool {
     @book == old @book
   }
 
-  if not is_at_home(id, @book) { return false }
-  wanted = commission(@gallery.size).emblem.picture()
-  if not judge(fold(@book[id].wings()), wanted).is_accepted() { return false }
+  fly = @at_home(id) else return false
+  if not fly.passes_for(commission(@gallery.size).emblem.picture()) { return false }
 
   @gallery.push(id)
   @is_recipe_open = false
@@ -338,9 +342,8 @@ pub fn Game.hold_up(edit self, id: Id) -> Bool {
 
   claim identical(self, Game { ..old self, portfolio: @portfolio })
 
-  if not is_at_home(id, @book) { return false }
-  wanted = (@portfolio.aimed() else return false).emblem().picture()
-  if not judge(fold(@book[id].wings()), wanted).is_accepted() { return false }
+  (fly, aimed) = (@at_home(id) else return false, @portfolio.aimed() else return false)
+  if not fly.passes_for(aimed.emblem().picture()) { return false }
   @portfolio.light_aim(id)
   true
 }
