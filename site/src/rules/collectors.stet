@@ -33,16 +33,19 @@ pub proof fn the_recipe_works(emblem: Emblem, fly: Damselfly) {
   }
 }
 
-// A collector may bring a wild damselfly, which has a gene that the emblem needs.
+// A collector may bring a wild damselfly, which has a gene that the emblem needs. It has no past,
+// so it can join any stud book as it is.
+pub type Gift = Damselfly where it.parents is none and it.generation == 0 and not it.is_released
+
 pub data Commission {
   collector: Text,
   plea: Text,
   thanks: Text,
   emblem: Emblem,
-  gift: Damselfly? = none,
+  gift: Gift? = none,
 }
 
-fn wild(name: Str, genome: Genome, diet: Diet) -> Damselfly? { Damselfly { name, genome, diet } }
+fn wild(name: Str, genome: Genome, diet: Diet) -> Gift? { Damselfly { name, genome, diet } }
 
 pub const regulars: List<Commission> = [
   Commission {

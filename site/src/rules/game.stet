@@ -249,7 +249,7 @@ pub fn Game.show(edit self, id: Id) -> Bool {
 
   // The next collector's gift joins the book, since their emblem can't be bred without it.
   claim if result and commission(@gallery.size).gift is some(gift) {
-    @book == old @book + [Damselfly { name: gift.name, genome: gift.genome, diet: gift.diet }]
+    @book == old @book + [gift]
   } else {
     @book == old @book
   }
@@ -260,7 +260,7 @@ pub fn Game.show(edit self, id: Id) -> Bool {
   @gallery.push(id)
   @is_recipe_open = false
   if commission(@gallery.size).gift is some(gift) {
-    @book.push(Damselfly { name: gift.name, genome: gift.genome, diet: gift.diet })
+    @book.push(gift)
     prove every design in @portfolio.designs { can_breed(@book, design.sketch) } by {
       newcomers_take_nothing_away(old @book, @book, design.sketch)
     }
