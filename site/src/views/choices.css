@@ -15,7 +15,7 @@ section :global(.drop) { width: 1.4rem; height: 1.4rem; font-size: 0.75rem }
 
 .tints { display: flex; flex-wrap: wrap; align-items: center; gap: 0.3rem }
 .mix { display: grid; width: 3.4rem; text-align: center }
-.chip { height: 1.2rem; border-radius: 6px }
+.mix :global(.chip) { height: 1.2rem; border-radius: 6px }
 
 .foods { display: grid; grid-template-columns: repeat(3, 1fr); gap: 0.5rem }
 .helping { display: grid; grid-template-columns: repeat(3, auto); place-items: center; justify-content: center; gap: 0.2rem }

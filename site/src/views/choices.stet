@@ -8,6 +8,7 @@ import ../rules/stock { gives_lean, gives_pattern, gives_tint }
 import ../rules/traits { Wing, lean_words }
 import ../rules/wings { tint_of }
 import ../studio
+import ./chip { Chip }
 import ./field_guide { PatternSample }
 import ./gene_card { Drop }
 
@@ -64,10 +65,7 @@ pub view WingChoices(wing: Wing) {
       </div>
       "="
       <span class="mix">
-        <span
-          class="chip"
-          style.background-color="rgb({@color.red} {@color.green} {@color.blue})"
-        ></span>
+        <Chip color={@color}/>
         <small>{name_of(@color)}</small>
       </span>
     </div>

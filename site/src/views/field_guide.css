@@ -9,5 +9,5 @@ li { display: grid; justify-items: center; gap: 0.25rem; min-width: 0; margin: 0
 .patterns { grid-template-columns: repeat(7, 1fr) }
 .patterns :global(canvas) { width: min(100%, 4.2rem) }
 .tints { grid-template-columns: repeat(6, 1fr) }
-.chip { width: 100%; height: 2rem; border-radius: 8px }
+.tints :global(.chip) { width: 100%; height: 2rem; border-radius: 8px }
 .copies { display: flex; gap: 2px }

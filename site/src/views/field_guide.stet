@@ -6,6 +6,7 @@ import ../rules/genes { Genome, both, gene, wing_genes }
 import ../rules/pattern { Pattern }
 import ../rules/pigment { Diet, Pigment, appetite }
 import ../rules/wings { tint_of }
+import ./chip { Chip }
 import ./gene_card { Drop }
 import ./portrait { Portrait }
 
@@ -97,10 +98,7 @@ view Tint(first: Pigment, second: Pigment) {
   live color = tint_of(wing_genes(both(:wash), gene(first, second)), sample_diet)
 
   <li>
-    <span
-      class="chip"
-      style.background-color="rgb({@color.red} {@color.green} {@color.blue})"
-    ></span>
+    <Chip color={@color}/>
     <span class="copies" role="img" aria-label="{first.name} and {second.name}">
       <Drop pigment={first}/><Drop pigment={second}/>
     </span>

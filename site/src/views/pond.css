@@ -28,7 +28,7 @@ small { color: var(--muted-foreground); font-size: 0.72rem }
 
 .mixture { display: grid; grid-template-columns: 1fr auto 1fr auto 1fr; gap: 0.3rem; line-height: 2.4rem }
 .swatch { display: grid; gap: 0.2rem; line-height: 1.2; text-align: center }
-.chip { height: 2.4rem; border-radius: 8px; transition: background-color 0.6s }
+.swatch :global(.chip) { height: 2.4rem; border-radius: 8px; transition: background-color 0.6s }
 
 .clutch { display: grid; gap: 0.5rem }
 

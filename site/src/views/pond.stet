@@ -8,6 +8,7 @@ import ../rules/pigment { Pigment, appetite }
 import ../rules/rations { needs_in_words }
 import ../rules/wings { tint_of }
 import ../studio
+import ./chip { Chip }
 import ./gene_card { Drop, GeneCard, Pips }
 import ./sketch_button { SketchButton }
 import ./specimen { Specimen }
@@ -94,7 +95,7 @@ view Food(nymph: Nymph, pigment: Pigment) {
 
 view Swatch(label: Str, color: Light) {
   <span class="swatch">
-    <span class="chip" style.background-color="rgb({color.red} {color.green} {color.blue})"></span>
+    <Chip color={color}/>
     <small>"{label}: {name_of(color)}"</small>
   </span>
 }
