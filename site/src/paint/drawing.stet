@@ -1,7 +1,7 @@
 // Small helpers for drawing on a canvas.
 import browser
 import math { tau }
-import ../rules/shape { Outline, Shape }
+import ../rules/shape { Outline }
 
 pub type Pen = CanvasRenderingContext2D
 

@@ -4,7 +4,7 @@ import ./collectors { Commission, Emblem, regulars }
 import ./color_names { name_of }
 import ./genes { Genome, Lean, both, gene, wing_genes }
 import ./pattern { Pattern }
-import ./pigment { Diet, Pigment, appetite }
+import ./pigment { Diet, Pigment }
 import ./wings { tint_of }
 
 // The commission that's open once `finished` of them are done.

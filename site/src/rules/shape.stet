@@ -1,5 +1,5 @@
 // Plane geometry. As on a canvas, x grows to the right and y grows downward.
-import math { pi, tau }
+import math { pi }
 
 pub data Point { x: F64, y: F64 }
 

@@ -9,8 +9,8 @@ import ../rules/traits { Wing, lean_words }
 import ../rules/wings { tint_of }
 import ../studio
 import ./chip { Chip }
-import ./field_guide { PatternSample }
 import ./gene_card { Drop }
+import ./pattern_sample { PatternSample }
 
 const leans: List<Steps> = [-2, -1, 0, 1, 2]
 

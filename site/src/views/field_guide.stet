@@ -2,13 +2,13 @@
 import widgets/dialog
 import ../rules/color_names { name_of }
 import ../rules/designs { most_designs }
-import ../rules/genes { Genome, both, gene, wing_genes }
+import ../rules/genes { both, gene, wing_genes }
 import ../rules/pattern { Pattern }
 import ../rules/pigment { Diet, Pigment, appetite }
 import ../rules/wings { tint_of }
 import ./chip { Chip }
 import ./gene_card { Drop }
-import ./portrait { Portrait }
+import ./pattern_sample { PatternSample }
 
 const sample_diet = Diet { azure: 1, rose: 2, gold: 2 }
 
@@ -80,18 +80,6 @@ view Patterns(are_figures: Bool) {
       </li>
     }
   </ul>
-}
-
-pub view PatternSample(pattern: Pattern) {
-  live genes =
-    wing_genes(both(pattern), both(if pattern.is_figure { Pigment.rose } else { Pigment.azure }))
-
-  <Portrait
-    genome={Genome { front: @genes, back: @genes }}
-    diet={Diet {}}
-    label="The {pattern.name} pattern"
-    height={200}
-  />
 }
 
 view Tint(first: Pigment, second: Pigment) {

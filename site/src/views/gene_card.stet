@@ -1,5 +1,5 @@
 // Both copies of all six genes, marked against the recipe if there is one.
-import ../rules/genes { Genome, WingGenes }
+import ../rules/genes { Genome }
 import ../rules/pigment { Pigment }
 import ../rules/traits { Aspect, Fit, Trait, Wing, count_traits, genes_for }
 import ../studio

@@ -2,12 +2,12 @@
 import ../rules/damselfly { Damselfly, Id }
 import ../studio
 import ./gene_card { GeneCard }
+import ./judging_buttons { HoldUpButton, ShowButton }
 import ./pairing { Odds, Pairing }
 import ./perches { Perches }
 import ./save_button { SaveButton }
 import ./sketch_button { SketchButton }
 import ./specimen { Specimen }
-import ./visit { HoldUpButton, ShowButton }
 
 pub view LightTable() {
   live pair = studio.game.light_table

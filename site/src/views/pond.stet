@@ -10,10 +10,10 @@ import ../rules/wings { tint_of }
 import ../studio
 import ./chip { Chip }
 import ./gene_card { Drop, GeneCard, Pips }
+import ./judging_buttons { HoldUpButton, ShowButton }
 import ./sketch_button { SketchButton }
 import ./specimen { Specimen }
 import ./swimmer { Swimmer }
-import ./visit { HoldUpButton, ShowButton }
 
 pub view Pond() {
   if studio.game.pond is some(clutch) {

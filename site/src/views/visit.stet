@@ -3,24 +3,12 @@
 import ../rules/collectors { Emblem, regulars }
 import ../rules/commissions { commission }
 import ../rules/critique { Critique, critique }
-import ../rules/damselfly { Damselfly, Id }
+import ../rules/damselfly { Damselfly }
 import ../rules/designs { Design }
 import ../rules/wording { words_of }
 import ../studio { Showing }
 import ./portrait { Portrait }
 import ./tall_dialog { TallDialog }
-
-pub view ShowButton(id: Id, fly: Damselfly, ...button) {
-  <button aria-label="Show {fly.name} to the collector" on.click={studio.show(id)} ...>
-    "Show the collector"
-  </button>
-}
-
-pub view HoldUpButton(id: Id, fly: Damselfly, ...button) {
-  <button aria-label="Hold up to your design: {fly.name}" on.click={studio.hold_up(id)} ...>
-    "Hold up to your design"
-  </button>
-}
 
 pub view Visit(showing: Showing) {
   match showing.occasion {
