@@ -46,6 +46,19 @@ test "Selene shows four traits of the green moon on amber, and carries the other
   expect forecast(on_amber(:moon), on_amber(:moon), on_amber(:moon)).starts_with("Every")
 }
 
+// README.md's example rests on this, however the eggs fall.
+test "any two of Selene and Marigold's young hatch the moon, from 1 time in 64 to 1 in 4" {
+  young = Set.of(
+    List.filled_by(4096, it => cross(founders[0].genome, founders[1].genome, luck_numbered(it)))
+  )
+  var counts = List<Int>()
+  for mother in young {
+    for father in young { counts.push(perfect_eggs(mother, father, on_amber(:moon))) }
+  }
+
+  expect counts.min() == 4096 / 64 and counts.max() == 4096 / 4
+}
+
 fn leaning(lean: Gene<Lean>) -> Genome {
   var genome = on_amber(:moon)
   genome.back.lean = lean

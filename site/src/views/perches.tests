@@ -31,6 +31,15 @@ test "a bred damselfly that's off the table can be released, and called back" {
   expect perched(tab).has("Opal")
 }
 
+test "the offer to call one back lasts ten seconds, or until a reload" {
+  tab = open_game(game_with_one_emblem())
+  tab.click("Release Opal")
+  wait(9s)
+  expect tab.is_visible("Call back")
+  if each(true, false) { wait(2s) } else { tab.reload() }
+  expect not tab.is_visible("Call back") and not perched(tab).has("Opal")
+}
+
 test "a released damselfly's portrait stays in the gallery" {
   tab = open_game(game_with_one_emblem())
   tab.click("Choose Ember")
